@@ -1,0 +1,80 @@
+// When each foot lands, how long it stays down, and how far the animal would like to go.
+import json { Json }
+
+// The animals face right, so their right side is the near one.
+pub table Foot | label: Str   | is_fore: Bool | is_near: Bool {
+  left_hind    | "Left hind"  | false         | false
+  left_fore    | "Left fore"  | true          | false
+  right_hind   | "Right hind" | false         | true
+  right_fore   | "Right fore" | true          | true
+}
+
+// These two are percentages of the time that a stride takes.
+pub type Landing = Int where 0 <= it < 100
+pub const shortest_stance = 20
+pub const longest_stance = 80
+pub type Stance = Int where shortest_stance <= it <= longest_stance
+
+// In centimeters, from one print of a foot to its next.
+pub const shortest_stride = 60
+pub const longest_stride = 450
+pub type Stride = Int where shortest_stride <= it <= longest_stride
+
+pub data Gait {
+  left_hind: Landing,
+  left_fore: Landing,
+  right_hind: Landing,
+  right_fore: Landing,
+  stance: Stance,
+  wanted_stride: Stride,
+}
+
+pub Gait is Json
+
+pub fn Gait.landing(self, foot: Foot) -> Landing {
+  match foot {
+    :left_hind => @left_hind
+    :left_fore => @left_fore
+    :right_hind => @right_hind
+    :right_fore => @right_fore
+  }
+}
+
+pub fn Gait.set_landing(edit self, foot: Foot, landing: Landing) {
+  claim every other: Foot {
+    @landing(other) == if other == foot { landing } else { (old self).landing(other) }
+  }
+
+  match foot {
+    :left_hind => @left_hind = landing
+    :left_fore => @left_fore = landing
+    :right_hind => @right_hind = landing
+    :right_fore => @right_fore = landing
+  }
+}
+
+pub fn Gait.is_down(self, foot: Foot, percent: Landing) -> Bool {
+  (percent - @landing(foot)).floor_mod(100) < @stance
+}
+
+// The parts of a stride for which a foot is down, each as its start and its end. There are two if
+// the foot is still down when the next stride begins.
+pub fn Gait.stance_spans(self, foot: Foot) -> List<(Int, Int)> {
+  claim every percent: Landing {
+    @is_down(foot, percent) == any span in result { span.0 <= percent < span.1 }
+  }
+
+  start: Int = @landing(foot)
+  end = start + @stance
+  if end <= 100 { [(start, end)] } else { [(0, end - 100), (start, 100)] }
+}
+
+// For what percentage of a stride no foot is down.
+pub fn Gait.flight(self) -> Int {
+  var total = 0
+  for percent in 0..100 {
+    if not Foot.all.any(foot => @is_down(foot, percent)) { total += 1 }
+  }
+
+  total
+}
