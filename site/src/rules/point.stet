@@ -1,0 +1,21 @@
+// A place or a step in the plane.
+pub data Point { x: F64 = 0.0, y: F64 = 0.0 }
+pub Point is vector
+
+pub fn Point.new(x: F64, y: F64) -> Point { Point { x, y } }
+
+pub fn Point.square(self) -> F64 { @x * @x + @y * @y }
+pub fn Point.length(self) -> F64 { @square().sqrt() }
+
+// A quarter turn, from the x axis toward the y axis.
+pub fn Point.across(self) -> Point { Point(-@y, @x) }
+
+// Whether two points are this far apart, allowing for rounding.
+pub spec fn are_apart(a: Point, b: Point, length: F64) -> Bool {
+  ((b - a).square() - length * length).abs() <= 1e-9
+}
+
+// Rounding errors only have a bound if the numbers do.
+pub spec fn is_within(point: Point, limit: F64) -> Bool {
+  point.x.abs() <= limit and point.y.abs() <= limit
+}
