@@ -1,0 +1,133 @@
+// Where every joint is at a moment of the stride. The unit is the length of a straight leg, and the
+// origin is on the ground under the middle of the back.
+import ./bounce { limited }
+import ./gait { Foot }
+import ./leg { Leg, bend, can_reach, has_true_bones }
+import ./point { Point, are_apart, is_within }
+import ./run { Run, Tick, micrometers_per_cm, ticks_per_stride }
+
+pub data Spine { hips: Point, shoulders: Point }
+
+pub fn Spine.root_of(self, foot: Foot) -> Point {
+  if foot.is_fore { @shoulders } else { @hips }
+}
+
+pub fn in_legs(run: Run, micrometers: Int) -> F64 {
+  F64(micrometers) / F64(run.animal.legs * micrometers_per_cm)
+}
+
+// Whether a leg's root is close enough to its usual place to reach the whole of a stance.
+spec fn is_over_home(root: Point, home: F64) -> Bool {
+  (root.x - home).abs() <= 0.007 and 0.809 <= root.y <= 0.911
+}
+
+// How much ground half of the back covers while it's tilted.
+fn level_length(half_back: F64, rise: F64) -> F64 {
+  proved require 0.218 <= half_back <= 1.15, rise.abs() <= 0.052
+  claim (result - half_back).abs() <= 0.0065
+  claim (result * result + rise * rise - half_back * half_back).abs() <= 1e-12
+
+  (half_back * half_back - rise * rise).sqrt()
+}
+
+fn tilted_spine(back: F64, hips: F64, shoulders: F64) -> Spine {
+  proved require 0.437 <= back <= 2.29, 0.809 <= hips <= 0.911, 0.809 <= shoulders <= 0.911
+  claim are_apart(result.hips, result.shoulders, back)
+  claim is_over_home(result.hips, -back / 2.0) and is_over_home(result.shoulders, back / 2.0)
+
+  half = level_length(back / 2.0, (shoulders - hips) / 2.0)
+  Spine { hips: Point(-half, hips), shoulders: Point(half, shoulders) }
+}
+
+pub fn back_length(run: Run) -> F64 {
+  claim 0.437 <= result <= 2.29
+
+  F64(run.animal.back) / F64(run.animal.legs)
+}
+
+spec fn home_of(run: Run, foot: Foot) -> F64 {
+  if foot.is_fore { back_length(run) / 2.0 } else { -back_length(run) / 2.0 }
+}
+
+pub fn spine_at(run: Run, tick: Tick) -> Spine {
+  claim are_apart(result.hips, result.shoulders, back_length(run))
+  claim every foot: Foot { is_over_home(result.root_of(foot), home_of(run, foot)) }
+
+  hips = bounce.height(run, :left_hind, :right_hind, tick)
+  shoulders = bounce.height(run, :left_fore, :right_fore, tick)
+  tilted_spine(back_length(run), hips, shoulders)
+}
+
+proof fn stance_is_within_reach(root: Point, place: Point, home: F64) {
+  require home.abs() <= 1.2, is_over_home(root, home)
+  require (place.x - home).abs() <= 0.376, place.y == 0.0
+  claim can_reach(root, place) and is_within(place, 3.0)
+}
+
+fn planted_foot(run: Run, foot: Foot, tick: Tick) -> Point {
+  proved require run.is_planted(foot, tick)
+  claim identical(
+    result,
+    Point(in_legs(run, run.print_under(foot, tick) - run.traveled(tick)), 0.0),
+  )
+  claim (result.x - home_of(run, foot)).abs() <= 0.376
+
+  (home, lead) = (run.home(foot), run.lead(foot, tick))
+  prove home.abs() <= 800_000 and lead.abs() <= run.animal.legs * 3750
+  prove in_legs(run, lead).abs() <= 0.3751
+  prove (in_legs(run, home) - home_of(run, foot)).abs() <= 1e-6
+  prove (in_legs(run, home + lead) - in_legs(run, home) - in_legs(run, lead)).abs() <= 1e-6
+  Point(in_legs(run, home + lead), 0.0)
+}
+
+// The path of a foot through the air, from where it lifted to where it will land.
+fn swinging_foot(run: Run, foot: Foot, tick: Tick) -> Point {
+  (stance, swing) = (run.stance_ticks(), ticks_per_stride - run.stance_ticks())
+  done = F64(run.since_landing(foot, tick) - stance) / F64(swing)
+  arc = 4.0 * done * (1.0 - done)
+
+  // The more time a foot has in the air, the higher it goes, and the further it's flung behind
+  // and ahead.
+  vigor = min(F64(swing) / F64(stance), 3.2)
+  eased = 2.0 * done * done * (3.0 - 2.0 * done) - 1.0
+  fling = 0.75 * vigor * arc * (2.0 * done - 1.0)
+  half_sweep = in_legs(run, run.stride * stance / 2)
+  Point(in_legs(run, run.home(foot)) + half_sweep * (eased + fling), (0.08 + 0.08 * vigor) * arc)
+}
+
+// Raises a foot that's too far from its root, and lowers one that's too close.
+fn brought_within_reach(root: Point, wanted: Point) -> Point {
+  proved require root.x.abs() <= 2.0, 0.809 <= root.y <= 0.911
+  claim can_reach(root, result) and is_within(result, 3.0) and result.y >= 0.0
+
+  ahead = limited(wanted.x - root.x, 0.75)
+  lowest = root.y - (0.98 - ahead * ahead).sqrt()
+  Point(root.x + ahead, max(0.0, max(lowest, min(limited(wanted.y, 1.0), root.y - 0.5))))
+}
+
+pub fn leg_at(run: Run, foot: Foot, tick: Tick) -> Leg {
+  claim has_true_bones(result)
+  claim identical(result.root, spine_at(run, tick).root_of(foot))
+
+  // A planted foot is on its print, which moves back with the ground.
+  claim if run.is_planted(foot, tick) {
+    identical(
+      result.foot,
+      Point(in_legs(run, run.print_under(foot, tick) - run.traveled(tick)), 0.0),
+    )
+  }
+
+  // No foot ever sinks into the ground.
+  claim result.foot.y >= 0.0
+
+  root = spine_at(run, tick).root_of(foot)
+  place = if run.is_planted(foot, tick) {
+    planted = planted_foot(run, foot, tick)
+    proof stance_is_within_reach(root, planted, home_of(run, foot))
+    planted
+  } else {
+    brought_within_reach(root, swinging_foot(run, foot, tick))
+  }
+
+  bend(root, place, if foot.is_fore { 0.17 } else { 0.26 }, foot.is_fore)
+}
