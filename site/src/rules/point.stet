@@ -19,3 +19,11 @@ pub spec fn are_apart(a: Point, b: Point, length: F64) -> Bool {
 pub spec fn is_within(point: Point, limit: F64) -> Bool {
   point.x.abs() <= limit and point.y.abs() <= limit
 }
+
+pub fn Point.unit(self) -> Point { self / @length() }
+pub fn Point.degrees(self) -> F64 { @y.atan2(@x).to_degrees() }
+pub fn Point.toward(self, other: Point, share: F64) -> Point { self + (other - self) * share }
+
+pub fn heading(degrees: F64) -> Point {
+  Point(degrees.to_radians().cos(), degrees.to_radians().sin())
+}

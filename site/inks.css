@@ -1,0 +1,23 @@
+/* The pictures are ink on paper, so their colors are the same in dark mode and in print. */
+:root {
+  --sky: #fbf1dc;
+  --earth: #e9cf9c;
+  --grass: #77803c;
+  --black: #2a1d16;
+  --haze: 0%;
+}
+
+.coat-gazelle { --coat: #cb7a33; --shade: #96521f; --pale: #f1d6ab; --dark: #542e1a; --horn: #38261c }
+.coat-stag { --coat: #9c4f2b; --shade: #6a331b; --pale: #e6bd88; --dark: #5d2e1a; --horn: #806544 }
+.coat-ram { --coat: #74645a; --shade: #4b3f39; --pale: #cdbba0; --dark: #4b3f39; --horn: #bd8434 }
+.coat-bison { --coat: #68432a; --shade: #3f281a; --pale: #96622f; --dark: #4d301e; --horn: #c4ae88 }
+.coat-horse { --coat: #a6452a; --shade: #712b1a; --pale: #f1d6ab; --dark: #33201a; --horn: #c49a48 }
+.coat-giraffe { --coat: #dfa74c; --shade: #b07a2e; --pale: #f1d6ab; --dark: #8c481f; --horn: #65351a }
+
+.ink-coat { --ink: var(--coat) }
+.ink-shade { --ink: var(--shade) }
+.ink-pale { --ink: var(--pale) }
+.ink-dark { --ink: var(--dark) }
+.ink-horn { --ink: var(--horn) }
+.ink-black { --ink: var(--black) }
+[class^="ink-"] { fill: color-mix(in srgb, var(--ink), var(--sky) var(--haze)) }

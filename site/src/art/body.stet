@@ -1,0 +1,176 @@
+// Puts flesh on a skeleton. Lengths are in centimeters, and y points up.
+import math { tau }
+import ../rules/animal { Animal, Species }
+import ../rules/gait { Foot }
+import ../rules/leg { Leg }
+import ../rules/point { Point, heading }
+import ../rules/run { Run, Tick, ticks_per_stride }
+import ../rules/skeleton
+import ./outline { Frame, Outline, capsule, curve, dot, ribbon }
+
+// How high a species carries its neck and its muzzle, in degrees, and how long its head is.
+table carriage(species: Species) -> (F64, F64, F64) {
+  :gazelle => (58.0, -24.0, 29.0)
+  :stag    => (52.0, -14.0, 35.0)
+  :ram     => (42.0, -34.0, 31.0)
+  :bison   => (4.0, -58.0, 46.0)
+  :horse   => (48.0, -46.0, 48.0)
+  :giraffe => (62.0, -24.0, 38.0)
+}
+
+// An animal at one moment. In `trunk`, x runs from the hips at 0 to the shoulders at 1, and y from
+// the belly at -1 to the top of the back at 1. In `head`, the muzzle is at x = 1.
+pub data Body {
+  animal: Animal,
+  trunk: Frame,
+  neck_base: Point,
+  head: Frame,
+  legs: List<Leg>,
+  // This goes from 0 in a walk to 1 in a gallop.
+  haste: F64,
+  // How far through the stride it is, in radians, for whatever flutters.
+  phase: F64,
+}
+
+pub fn Body.new(run: Run, tick: Tick) -> Body {
+  animal = run.animal
+  trunk = trunk_frame(animal, skeleton.spine_at(run, tick))
+  haste = (F64(64 - run.gait.stance) / 40.0).clamp(0.0, 1.0)
+
+  (neck_degrees, head_degrees, head_length) = carriage(animal.species)
+  pitch = trunk.along.degrees()
+  neck_base = trunk.at(1.0, 0.1)
+  poll = neck_base + heading(neck_degrees - 12.0 * haste + pitch) * F64(animal.neck + 8)
+  head = Frame(poll, heading(head_degrees + 10.0 * haste + pitch / 2.0) * head_length)
+
+  legs = Foot.all.map(foot => scaled(skeleton.leg_at(run, foot, tick), F64(animal.legs)))
+  Body {
+    animal,
+    trunk,
+    neck_base,
+    head,
+    legs,
+    haste,
+    phase: tau * F64(tick) / F64(ticks_per_stride),
+  }
+}
+
+fn trunk_frame(animal: Animal, spine: skeleton.Spine) -> Frame {
+  legs = F64(animal.legs)
+  along = (spine.shoulders - spine.hips) * legs
+  up = along.unit().across()
+  half_depth = 8.0 + 0.08 * legs + 0.13 * F64(animal.bulk)
+  Frame { origin: spine.hips * legs - up * (0.09 * legs), along, up: up * half_depth }
+}
+
+fn scaled(leg: Leg, length: F64) -> Leg {
+  Leg {
+    root: leg.root * length,
+    upper: leg.upper * length,
+    middle: leg.middle * length,
+    lower: leg.lower * length,
+    foot: leg.foot * length,
+  }
+}
+
+pub fn Body.leg(self, foot: Foot) -> Leg { @legs[Int(foot)] }
+
+// Half the depth of the trunk, which sets how thick everything else is.
+pub fn Body.girth(self) -> F64 { @trunk.up.length() }
+
+// The height of the withers, in the trunk's frame.
+pub fn Body.withers(self) -> F64 { 1.0 + 0.011 * F64(@animal.hump) }
+
+// How far the trunk sticks out past the hips and the shoulders, in its own frame.
+pub fn Body.overhang(self) -> F64 { 0.85 * @girth() / F64(@animal.back) }
+
+pub fn Body.torso(self) -> Outline {
+  (end, withers) = (@overhang(), @withers())
+  waist = -0.45 - 0.004 * F64(@animal.bulk)
+  back = @trunk.outline([
+    (-end, 0.75),
+    (0.05, 1.1),
+    (0.45, 0.55 + 0.25 * withers),
+    (0.85, withers),
+    (1.0 + end * 0.6, withers * 0.8),
+  ])
+  chest = @trunk.outline([(1.0 + end * 1.1, 0.0), (1.0 + end * 0.7, -0.85), (0.85, -1.12)])
+  belly = @trunk.outline([(0.5, -1.0), (0.2, waist), (-end * 0.9, -0.5)])
+  back + chest + belly
+}
+
+// In this frame, the neck runs from x = 0 to 1, and its crest is toward y = 1.
+pub fn Body.neck_frame(self) -> Frame {
+  along = @head.at(0.08, -0.05) - @neck_base
+  Frame { origin: @neck_base, along, up: along.unit().across() * @girth() }
+}
+
+// Half the width of the top of the neck, in its own frame.
+pub fn Body.throat(self) -> F64 { 0.21 * @head.along.length() / @girth() }
+
+pub fn Body.neck(self) -> Outline {
+  top = @throat()
+  middle = 0.15 + top * 0.9
+  crest: List<(F64, F64)> = [(-0.15, 0.9), (0.0, 0.95), (0.45, middle), (1.0, top), (1.0, top)]
+  @neck_frame().outline(crest + crest.reversed().map(((x, y)) => (x, -y * 0.92)))
+}
+
+pub fn Body.skull(self) -> Outline {
+  brow = @head.outline([(-0.16, -0.08), (-0.08, 0.19), (0.3, 0.21), (0.68, 0.08), (1.0, 0.05)])
+  brow + @head.outline([(1.02, -0.16), (0.86, -0.22), (0.56, -0.22), (0.2, -0.38)])
+}
+
+pub fn Body.ear(self) -> Outline {
+  degrees = @head.along.degrees() + 150.0 + @haste * (16.0 + 6.0 * @phase.sin())
+  ribbon(
+    curve(@head.at(0.06, 0.08), 19.0, _ => degrees, steps: 4),
+    share => 3.4 * (0.5 + 2.6 * share).sin(),
+  )
+}
+
+pub fn Body.eye(self) -> Outline { dot(@head.at(0.33, 0.04), 1.7) }
+
+// A tail hangs in a walk, and streams out in a gallop.
+pub fn Body.tail_line(self, length: F64) -> List<Point> {
+  curve(
+    @trunk.at(-@overhang() * 0.55, 0.7),
+    length,
+    share => 205.0
+      - 50.0 * @haste
+      + share * (70.0 - 25.0 * @haste)
+      + (6.0 + 14.0 * @haste) * (@phase - 4.0 * share).sin(),
+  )
+}
+
+// The way that a hoof's top points. It's flat on the ground, and follows the leg in the air.
+fn hoof_up(leg: Leg) -> Point {
+  standing = 90.0
+  along_leg = 90.0 + (leg.foot - leg.lower).across().degrees()
+  heading(standing + (along_leg - 20.0 - standing) * min(leg.foot.y / 16.0, 1.0))
+}
+
+fn Body.shin(self) -> F64 { 0.3 + 0.115 * @girth() }
+
+pub fn Body.limb(self, foot: Foot) -> List<Outline> {
+  (leg, girth, shin) = (@leg(foot), @girth(), @shin())
+  (top, thigh) = if foot.is_fore {
+    (0.55 * girth, 0.29 * girth)
+  } else {
+    (0.8 * girth, 0.42 * girth)
+  }
+
+  fetlock = leg.foot + hoof_up(leg) * (shin * 3.4)
+  [
+    capsule(@trunk.at(if foot.is_fore { 1.0 } else { 0.02 }, 0.1), top, leg.middle, thigh),
+    capsule(leg.middle, thigh, leg.middle.toward(leg.lower, 0.7), shin * 1.25),
+    capsule(leg.middle, shin, leg.lower, shin * 1.25),
+    capsule(leg.lower, shin, fetlock, shin * 0.8),
+    capsule(fetlock, shin * 1.05, leg.foot.toward(fetlock, 0.4), shin * 0.9),
+  ]
+}
+
+pub fn Body.hoof(self, foot: Foot) -> Outline {
+  leg = @leg(foot)
+  frame = Frame(leg.foot, -hoof_up(leg).across() * @shin())
+  frame.outline([(-1.2, 0.0), (-1.2, 0.0), (1.7, 0.0), (1.7, 0.0), (1.0, 1.9), (-1.1, 1.7)])
+}
