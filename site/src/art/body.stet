@@ -13,7 +13,7 @@ table carriage(species: Species) -> (F64, F64, F64) {
   :gazelle => (58.0, -24.0, 29.0)
   :stag    => (52.0, -14.0, 35.0)
   :ram     => (42.0, -34.0, 31.0)
-  :bison   => (4.0, -58.0, 46.0)
+  :bison   => (20.0, -58.0, 52.0)
   :horse   => (48.0, -46.0, 48.0)
   :giraffe => (62.0, -24.0, 38.0)
 }
@@ -105,14 +105,17 @@ pub fn Body.neck_frame(self) -> Frame {
   Frame { origin: @neck_base, along, up: along.unit().across() * @girth() }
 }
 
-// Half the width of the top of the neck, in its own frame.
-pub fn Body.throat(self) -> F64 { 0.21 * @head.along.length() / @girth() }
+// Half the width of the neck at a share of the way up it, in its own frame.
+pub fn Body.neck_width(self, x: F64) -> F64 {
+  top = 0.24 * @head.along.length() / @girth()
+  top + (0.92 - top) * (1.0 - x).pow(0.4 + F64(@animal.neck) / 70.0)
+}
 
 pub fn Body.neck(self) -> Outline {
-  top = @throat()
-  middle = 0.15 + top * 0.9
-  crest: List<(F64, F64)> = [(-0.15, 0.9), (0.0, 0.95), (0.45, middle), (1.0, top), (1.0, top)]
-  @neck_frame().outline(crest + crest.reversed().map(((x, y)) => (x, -y * 0.92)))
+  frame = @neck_frame()
+  crest = [0.4, 1.0, 1.0].map(x => frame.at(x, @neck_width(x)))
+  throat = [1.0, 1.0, 0.5, 0.1].map(x => frame.at(x, -@neck_width(x)))
+  crest + throat + @trunk.outline([(1.0, -0.8), (0.7, 0.5), (0.85, @withers() * 0.9)])
 }
 
 pub fn Body.skull(self) -> Outline {

@@ -2,6 +2,8 @@
 import ../rules/gait { Foot }
 import ../rules/run { Run, Tick }
 import ./body { Body }
+import ./coats
+import ./horns { horn }
 import ./outline { Outline }
 
 // The style sheet gives each species a color for each ink.
@@ -15,13 +17,20 @@ pub type Figure = List<Layer>
 
 pub fn draw(run: Run, tick: Tick) -> Figure {
   body = Body(run, tick)
-  [
+  far_side: Figure = [
     Layer(:shade, body.limb(:left_hind) + body.limb(:left_fore)),
     Layer(:black, [body.hoof(:left_hind), body.hoof(:left_fore)]),
-    Layer(:coat, [body.torso(), body.neck(), body.skull(), body.ear()]),
-    Layer(:coat, body.limb(:right_hind) + body.limb(:right_fore)),
+    Layer(:horn, horn(body, false)),
+  ]
+
+  near_legs = body.limb(:right_hind) + body.limb(:right_fore)
+  flesh = Layer(:coat, near_legs + [body.torso(), body.neck(), body.skull(), body.ear()])
+  details: Figure = [
+    Layer(:horn, horn(body, true)),
     Layer(:black, [body.hoof(:right_hind), body.hoof(:right_fore), body.eye()]),
   ]
+
+  far_side + coats.behind(body) + [flesh] + coats.markings(body) + details
 }
 
 // The room that some figures take up, above the ground.

@@ -1,4 +1,5 @@
-import ../rules/animal { Animal }
+import ../rules/animal { Animal, Horns }
+import ../rules/named_gaits { NamedGait }
 import ../rules/gait { Gait }
 
 test "every build can be drawn in every gait" (animal: Animal, gait: Gait, tick: Tick) {
@@ -17,4 +18,24 @@ test "a hoof stands flat on the ground, and never dips into it" (
   hoof = Body(run, tick).hoof(foot)
   expect hoof.all(point => point.y > -0.01)
   if run.is_planted(foot, tick) { expect hoof.count(point => point.y < 0.01) == 4 }
+}
+
+test "however low the head is carried, it stays above the ground" {
+  animal = Animal { ..Animal(:bison), legs: each(70, 160), back: 70, neck: each(25, 140) }
+  body = Body(Run(animal, NamedGait.bound.gait()), each(0..10) * 1000)
+  expect body.skull().all(point => point.y > 0.0)
+}
+
+test "horns grow with their length, and at 0 there are none" (style: Horns) {
+  reaches = [0, 20, 100].map(length => {
+    body = Body(
+      Run(Animal { ..Animal(:stag), horns: style, horn_length: length }, NamedGait.walk.gait()),
+      0,
+    )
+    horn(body, true)
+      .flat_map(outline => outline.map(point => (point - body.head.origin).length()))
+      .max()
+  })
+
+  expect reaches is [none, some(short), some(long)] and short < long
 }

@@ -55,7 +55,7 @@ table usual_build(species: Species) -> (Length, Length, Neck, Percent, Percent, 
   :gazelle => (110, 80, 48, 25, 5, :lyre, 50)
   :stag    => (120, 95, 50, 45, 15, :antlers, 70)
   :ram     => (90, 78, 34, 70, 10, :curl, 80)
-  :bison   => (112, 110, 36, 100, 90, :crescent, 32)
+  :bison   => (112, 110, 44, 100, 90, :crescent, 32)
   :horse   => (135, 112, 64, 55, 10, :spears, 0)
   :giraffe => (160, 84, 130, 35, 40, :spears, 14)
 }

@@ -129,5 +129,5 @@ pub fn leg_at(run: Run, foot: Foot, tick: Tick) -> Leg {
     brought_within_reach(root, swinging_foot(run, foot, tick))
   }
 
-  bend(root, place, if foot.is_fore { 0.17 } else { 0.26 }, foot.is_fore)
+  bend(root, place, if foot.is_fore { 0.17 } else { 0.235 }, foot.is_fore)
 }
