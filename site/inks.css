@@ -21,3 +21,19 @@
 .ink-horn { --ink: var(--horn) }
 .ink-black { --ink: var(--black) }
 [class^="ink-"] { fill: color-mix(in srgb, var(--ink), var(--sky) var(--haze)) }
+
+.sun { fill: #f7d998 }
+.hills { fill: #f4e3c0 }
+.earth { fill: var(--earth) }
+.landmark-tuft, .landmark-sprout { fill: var(--grass) }
+.landmark-stone, .landmark-pebbles { fill: #a3824f }
+
+.foot-left_hind { --foot: #2f7fa8 }
+.foot-left_fore { --foot: #3f9265 }
+.foot-right_hind { --foot: #9358a6 }
+.foot-right_fore { --foot: #d0562a }
+
+.print { fill: var(--foot) }
+.faint { --haze: 68% }
+.bones { fill: none; stroke: var(--foot, var(--black)); stroke-width: 3; stroke-linejoin: round }
+.joint { fill: white; stroke: var(--foot); stroke-width: 1.2 }

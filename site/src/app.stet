@@ -1,25 +1,11 @@
-import ./art/figure
-import ./rules/animal { Animal, Species }
-import ./rules/named_gaits
+import ./rules/animal { Animal }
+import ./rules/named_gaits { NamedGait }
 import ./rules/run { Run }
-import ./views/beast { Beast }
+import ./views/stage { Stage }
 
 view Page() {
-  <main>
+  <main class="coat-stag">
     <h1>"A Herd on a Drum"</h1>
-    for species in Species.all {
-      <div class="coat-{species.name}">
-        for named in named_gaits.path {
-          <svg
-            viewBox="-160 -270 360 280"
-            width="300"
-            role="img"
-            aria-label="{species.label}: {named.label}"
-          >
-            <Beast figure={figure.draw(Run(Animal(species), named.gait()), 3500)}/>
-          </svg>
-        }
-      </div>
-    }
+    <Stage run={Run(Animal(:stag), NamedGait.gallop.gait())}/>
   </main>
 }

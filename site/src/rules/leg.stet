@@ -14,6 +14,8 @@ const straightest_long_pair = 0.638
 // they're the hip, the stifle and the hock.
 pub data Leg { root: Point, upper: Point, middle: Point, lower: Point, foot: Point }
 
+pub fn Leg.joints(self) -> List<Point> { [@root, @upper, @middle, @lower, @foot] }
+
 pub spec fn has_true_bones(leg: Leg) -> Bool {
   are_apart(leg.root, leg.upper, short_bone)
     and are_apart(leg.upper, leg.middle, short_bone)

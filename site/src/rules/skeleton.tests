@@ -2,8 +2,6 @@ import ./animal { Animal, Species }
 import ./gait { Gait }
 import ./named_gaits { NamedGait }
 
-fn joints(leg: Leg) -> List<Point> { [leg.root, leg.upper, leg.middle, leg.lower, leg.foot] }
-
 test "no joint jumps as its foot lands or lifts, or as the stride starts over" (
   animal: Animal,
   gait: Gait,
@@ -11,8 +9,8 @@ test "no joint jumps as its foot lands or lifts, or as the stride starts over" (
 ) {
   run = Run(animal, gait)
   for percent in [gait.landing(foot), (gait.landing(foot) + gait.stance) % 100, 0] {
-    after = joints(leg_at(run, foot, percent * 100))
-    before = joints(leg_at(run, foot, (percent * 100 + 9999) % 10_000))
+    after = leg_at(run, foot, percent * 100).joints()
+    before = leg_at(run, foot, (percent * 100 + 9999) % 10_000).joints()
     for i, joint in after { expect (joint - before[i]).length() < 0.01 }
   }
 }

@@ -1,0 +1,16 @@
+// What the page tests share.
+import test_tabs { BrowserTab, css, open_tab }
+
+pub fn open_paused(address: Str = "/") -> BrowserTab {
+  tab = open_tab(address)
+  tab.click("Pause")
+  tab
+}
+
+// The numbers in an attribute, such as a transform or a path.
+pub fn numbers(tab: BrowserTab, selector: Str, name: Str) -> List<F64> {
+  text = tab.attribute(css(selector), name) else panic("{selector} has no {name}")
+  text.replace("(", " ").replace(")", " ").words().list().filter_map(word => word.to_float())
+}
+
+pub fn number(tab: BrowserTab, selector: Str, name: Str) -> F64 { numbers(tab, selector, name)[0] }

@@ -1,0 +1,29 @@
+// The one clock that every moving picture follows.
+import ./rules/run { Tick, ticks_per_stride }
+
+const slowdown = 4.0
+
+pub var is_playing = not Window.matches_media("(prefers-reduced-motion: reduce)")
+pub var is_slow = false
+
+// How many ticks have passed. At full speed, a stride takes a second.
+pub var clock = 0
+pub live tick: Tick = @clock.floor_mod(ticks_per_stride)
+
+pub fn toggle() { @is_playing = not @is_playing }
+pub fn toggle_slow() { @is_slow = not @is_slow }
+
+task play {
+  run while @is_playing
+
+  var last_frame = await Window.next_frame()
+  loop {
+    now = await Window.next_frame()
+
+    // A hidden tab gets no frames, so a long gap counts as a short one.
+    seconds = min(now - last_frame, 100.0) / 1000.0
+    strides = if @is_slow { seconds / slowdown } else { seconds }
+    @clock += (strides * F64(ticks_per_stride)).round().to_int_clamped(0, ticks_per_stride)
+    last_frame = now
+  }
+}

@@ -1,0 +1,27 @@
+import ./animal { Animal }
+import ./gait { Gait }
+import ./named_gaits { NamedGait }
+
+fn walk() -> Run {
+  Run(Animal { ..Animal(:horse), back: 100 }, Gait { ..NamedGait.walk.gait(), wanted_stride: 100 })
+}
+
+test "the ground moves back by a quarter of a stride in a quarter of its time" {
+  expect landmarks(walk(), 0, -90.0, 90.0) == [(:stone, -45.0), (:tuft, 0.0), (:stone, 55.0)]
+  expect landmarks(walk(), 2500, -90.0, 70.0) == [(:stone, -70.0), (:tuft, -25.0), (:stone, 30.0)]
+}
+
+test "the ground joins up as the stride starts over" (animal: Animal, gait: Gait) {
+  run = Run(animal, gait)
+  before = landmarks(run, 9999, -501.0, 501.0)
+  for (kind, x) in landmarks(run, 0, -500.0, 500.0) {
+    expect before.any(
+      mark => mark.0 == kind and mark.1.is_near(x + F64(run.stride) / 10_000.0, 1e-9)
+    )
+  }
+}
+
+test "a print appears only once its foot has landed" {
+  expect prints_behind(walk(), :left_fore, 2400, -150.0) == [-17.0, -117.0]
+  expect prints_behind(walk(), :left_fore, 2500, -150.0) == [82.0, -18.0, -118.0]
+}

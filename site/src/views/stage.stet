@@ -1,0 +1,92 @@
+// One animal, large and moving smoothly, with the buttons that play it.
+import icons { Icon }
+import ../art/body { Body }
+import ../art/figure { Extent }
+import ../art/outline { coordinates }
+import ../player
+import ../rules/gait { Foot }
+import ../rules/ground
+import ../rules/run { Run, ticks_per_stride }
+import ./beast { Beast }
+import ./landmarks { Landmarks }
+
+// The view only draws back for a large animal, so that most changes of build show at one scale.
+fn view_height(extent: Extent) -> F64 { max(240.0, max(extent.top * 1.17, extent.width() * 0.5)) }
+
+pub view Stage(run: Run) {
+  var shows_bones = false
+  live extent = figure.extent_of(List.filled_by(8, i => figure.draw(run, i * ticks_per_stride / 8)))
+  live height = view_height(@extent)
+  live width = @height * 2.2
+  live left = @extent.middle() - @width / 2.0
+
+  <div class="stage">
+    <svg
+      viewBox="{@left} {-0.89 * @height} {@width} {@height}"
+      role="img"
+      aria-label="One {run.animal.species.name} on the move"
+    >
+      <circle class="sun" cx={@left + 0.84 * @width} cy={-0.64 * @height} r={0.13 * @height}/>
+      <path
+        class="hills"
+        transform="translate({@left} 0) scale({@width / 100.0})"
+        d="M0 0V-8Q12-16 27-9T55-7T82-10T100-7V0Z"
+      />
+      <rect class="earth" x={@left} width={@width} height={@height}/>
+      <Prints run={run} left={@left - 10.0}/>
+      <Landmarks run={run} tick={player.tick} left={@left - 40.0} right={@left + @width + 40.0}/>
+      <g class="beast" class.faint={@shows_bones}>
+        <Beast figure={figure.draw(run, player.tick)}/>
+      </g>
+      if @shows_bones { <Bones body={Body(run, player.tick)}/> }
+    </svg>
+    <div class="row">
+      <button class="small play" on.click={player.toggle()}>
+        if player.is_playing {
+          <Icon name={icons.pause}/> "Pause"
+        } else {
+          <Icon name={icons.play}/> "Play"
+        }
+      </button>
+      <button class="small ghost end" aria-pressed={player.is_slow} on.click={player.toggle_slow()}>
+        <Icon name={icons.snail}/> "Slow"
+      </button>
+      <button
+        class="small ghost"
+        aria-pressed={@shows_bones}
+        on.click={@shows_bones = not @shows_bones}
+      >
+        <Icon name={icons.bone}/> "Bones"
+      </button>
+    </div>
+  </div>
+}
+
+view Prints(run: Run, left: F64) {
+  for foot in Foot.all {
+    for age, x in ground.prints_behind(run, foot, player.tick, left) key age {
+      <ellipse
+        class="print foot-{foot.name}"
+        class.latest={age == 0}
+        cx={x}
+        cy={if foot.is_near { 3.0 } else { 1.5 }}
+        rx="6.5"
+        ry="1.8"
+      />
+    }
+  }
+}
+
+view Bones(body: Body) {
+  <path
+    class="bones spine"
+    d="M {coordinates(body.leg(:left_hind).root)} {coordinates(body.leg(:left_fore).root)}"
+  />
+  for foot in Foot.all {
+    joints = body.leg(foot).joints()
+    <path class="bones foot-{foot.name}" d="M {joints.map(coordinates).join(" ")}"/>
+    for i, joint in joints key i {
+      <circle class="joint foot-{foot.name}" cx={joint.x} cy={-joint.y} r="2.2"/>
+    }
+  }
+}
