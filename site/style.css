@@ -3,6 +3,73 @@
 
 @palette { color: #b04a24; gray: warm }
 
+:root { --font-heading: "Iowan Old Style", "Palatino Linotype", Palatino, Georgia, "Liberation Serif", serif }
+
+main { max-width: 88rem; margin-inline: auto; padding: 1rem 1.5rem 4rem; counter-reset: step }
+
+.masthead { display: flex; flex-wrap: wrap; align-items: baseline; gap: 0.25rem 1rem; margin-bottom: 0.75rem }
+.masthead h1 { font-size: 2rem }
+.masthead p { color: var(--muted-foreground) }
+
+.bench { display: grid; grid-template-columns: minmax(0, 1fr) 20rem; gap: 2rem; align-items: start }
+.studio {
+  display: grid;
+  grid-template: "animal stage" auto "animal gait" 1fr / 17rem minmax(0, 1fr);
+  gap: 0.25rem 2rem;
+}
+
+.panel { display: grid; gap: 0.7rem; align-content: start }
+.panel h2 { display: flex; align-items: center; gap: 0.5rem; font-size: 1.3rem; counter-increment: step }
+.panel h2::before {
+  content: counter(step);
+  width: 1.5rem;
+  border-radius: 50%;
+  background: var(--primary);
+  color: var(--primary-foreground);
+  font: 600 0.85rem / 1.5rem var(--font-sans);
+  text-align: center;
+}
+
+.slider { display: grid; grid-template-columns: var(--label-width, 2.75rem) 1fr 3.5rem; align-items: center; gap: 0.5rem }
+.slider input { width: 100%; min-width: 0; margin: 0 }
+.reading { color: var(--muted-foreground); font-variant-numeric: tabular-nums; font-weight: 400; text-align: end }
+
+.chips { display: flex; flex-wrap: wrap; gap: 0.3rem }
+.chips button { border-radius: 1rem }
+.chips [aria-pressed="true"] { background: var(--primary); border-color: var(--primary); color: var(--primary-foreground) }
+
+.stage { grid-area: stage; background: var(--background) }
 .stage > svg { display: block; width: 100%; background: var(--sky); border-radius: var(--radius) }
 .stage > .row { --gap: 0.25rem; padding-block: 0.5rem }
 .play { min-width: 5.25rem }
+
+.animal-panel { grid-area: animal }
+.species { display: grid; grid-template-columns: repeat(3, 1fr); gap: 0.4rem }
+.species button {
+  display: grid;
+  gap: 0.2rem;
+  justify-content: stretch;
+  padding: 0.5rem 0.3rem 0.2rem;
+  border: 2px solid transparent;
+  border-radius: var(--radius);
+  background: var(--sky);
+  color: var(--black);
+  font-size: 0.8rem;
+  text-align: center;
+}
+.species button:hover { border-color: var(--earth) }
+.species button[aria-pressed="true"] { border-color: var(--primary); font-weight: 600 }
+.species svg { width: 100%; height: 3.4rem }
+
+@media screen and (max-width: 72rem) {
+  .bench { grid-template-columns: minmax(0, 1fr) }
+}
+
+/* On a phone, the animal stays in sight while its sliders scroll under it. */
+@media screen and (max-width: 46rem) {
+  main { padding-inline: 1rem }
+  .studio { display: flex; flex-direction: column; gap: 1rem }
+  @media (min-height: 36rem) {
+    .stage { position: sticky; top: 0; z-index: 1 }
+  }
+}

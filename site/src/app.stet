@@ -1,11 +1,22 @@
-import ./rules/animal { Animal }
-import ./rules/named_gaits { NamedGait }
+import ./rules/design { Design }
 import ./rules/run { Run }
+import ./views/animal_panel { AnimalPanel }
 import ./views/stage { Stage }
 
 view Page() {
-  <main class="coat-stag">
-    <h1>"A Herd on a Drum"</h1>
-    <Stage run={Run(Animal(:stag), NamedGait.gallop.gait())}/>
+  var design = Design {}
+  live run = Run(@design.animal, @design.gait)
+
+  <main class="coat-{@design.animal.species.name}">
+    <header class="masthead">
+      <h1>"A Herd on a Drum"</h1>
+      <p>"Shape an animal, time its feet, and print a zoetrope that sets it running."</p>
+    </header>
+    <div class="bench">
+      <div class="studio">
+        <Stage run={@run}/>
+        <AnimalPanel animal={edit @design.animal}/>
+      </div>
+    </div>
   </main>
 }

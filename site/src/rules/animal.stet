@@ -59,3 +59,9 @@ table usual_build(species: Species) -> (Length, Length, Neck, Percent, Percent, 
   :horse   => (135, 112, 64, 55, 10, :spears, 0)
   :giraffe => (160, 84, 130, 35, 40, :spears, 14)
 }
+
+// Choosing a shape gives a hornless animal horns, so that the choice can be seen.
+pub fn Animal.grow(edit self, horns: Horns) {
+  @horns = horns
+  if @horn_length == 0 { @horn_length = longest_horns / 2 }
+}

@@ -1,5 +1,5 @@
 import test_tabs { BrowserTab, open_blank_tab, wait }
-import ./helpers { number, numbers, open_paused }
+import ../helpers { number, numbers, open_paused }
 
 with test_tabs
 
