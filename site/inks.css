@@ -33,7 +33,7 @@
 .foot-right_hind { --foot: #9358a6 }
 .foot-right_fore { --foot: #d0562a }
 
-.print { fill: var(--foot) }
+.print, .stance { fill: var(--foot) }
 .faint { --haze: 68% }
 .bones { fill: none; stroke: var(--foot, var(--black)); stroke-width: 3; stroke-linejoin: round }
 .joint { fill: white; stroke: var(--foot); stroke-width: 1.2 }

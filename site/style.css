@@ -19,6 +19,7 @@ main { max-width: 88rem; margin-inline: auto; padding: 1rem 1.5rem 4rem; counter
 }
 
 .panel { display: grid; gap: 0.7rem; align-content: start }
+.panel > * { margin: 0 }
 .panel h2 { display: flex; align-items: center; gap: 0.5rem; font-size: 1.3rem; counter-increment: step }
 .panel h2::before {
   content: counter(step);
@@ -31,7 +32,7 @@ main { max-width: 88rem; margin-inline: auto; padding: 1rem 1.5rem 4rem; counter
 }
 
 .slider { display: grid; grid-template-columns: var(--label-width, 2.75rem) 1fr 3.5rem; align-items: center; gap: 0.5rem }
-.slider input { width: 100%; min-width: 0; margin: 0 }
+.slider input { grid-column: auto; width: 100%; min-width: 0; margin: 0 }
 .reading { color: var(--muted-foreground); font-variant-numeric: tabular-nums; font-weight: 400; text-align: end }
 
 .chips { display: flex; flex-wrap: wrap; gap: 0.3rem }
@@ -60,6 +61,50 @@ main { max-width: 88rem; margin-inline: auto; padding: 1rem 1.5rem 4rem; counter
 .species button:hover { border-color: var(--earth) }
 .species button[aria-pressed="true"] { border-color: var(--primary); font-weight: 600 }
 .species svg { width: 100%; height: 3.4rem }
+
+.gait-panel { grid-area: gait; --label-width: 8rem; gap: 0.55rem }
+.haste .chips { justify-content: space-between }
+.haste input { display: block; width: calc(100% - 2.5rem); margin: 0.2rem auto 0 }
+.reach:not(.warning) { color: var(--muted-foreground) }
+
+.footfalls { display: grid; gap: 0.3rem; --label-width: 5rem; --thumb: 1.5rem }
+.lane { position: relative; height: var(--thumb) }
+.lane svg { display: block; width: 100%; height: 100%; border-radius: 4px; background: var(--muted) }
+.footfall:not(.down) .stance { opacity: 0.55 }
+.playhead { stroke: var(--foreground); vector-effect: non-scaling-stroke }
+
+/* The slider overhangs its lane by half a thumb, so that the thumb's middle is where the bar starts. */
+.lane input {
+  position: absolute;
+  inset: 0 auto 0 calc(var(--thumb) / -2);
+  width: calc(99% + var(--thumb));
+  max-width: none;
+  height: 100%;
+  min-height: 0;
+  background: none;
+  appearance: none;
+  cursor: ew-resize;
+}
+.lane input::-webkit-slider-runnable-track { height: 100%; background: none }
+.lane input::-moz-range-track { background: none }
+.lane input::-webkit-slider-thumb {
+  width: var(--thumb);
+  height: var(--thumb);
+  margin: 0;
+  border: 5px solid var(--foot);
+  border-radius: 50%;
+  background: white;
+  box-shadow: none;
+  appearance: none;
+}
+.lane input::-moz-range-thumb {
+  box-sizing: border-box;
+  width: var(--thumb);
+  height: var(--thumb);
+  border: 5px solid var(--foot);
+  border-radius: 50%;
+  background: white;
+}
 
 @media screen and (max-width: 72rem) {
   .bench { grid-template-columns: minmax(0, 1fr) }

@@ -1,6 +1,7 @@
 import ./rules/design { Design }
 import ./rules/run { Run }
 import ./views/animal_panel { AnimalPanel }
+import ./views/gait_panel { GaitPanel }
 import ./views/stage { Stage }
 
 view Page() {
@@ -16,6 +17,7 @@ view Page() {
       <div class="studio">
         <Stage run={@run}/>
         <AnimalPanel animal={edit @design.animal}/>
+        <GaitPanel gait={edit @design.gait} run={@run}/>
       </div>
     </div>
   </main>
