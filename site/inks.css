@@ -22,6 +22,7 @@
 .ink-black { --ink: var(--black) }
 [class^="ink-"] { fill: color-mix(in srgb, var(--ink), var(--sky) var(--haze)) }
 
+.sky { fill: var(--sky) }
 .sun { fill: #f7d998 }
 .hills { fill: #f4e3c0 }
 .earth { fill: var(--earth) }
@@ -34,6 +35,7 @@
 .foot-right_fore { --foot: #d0562a }
 
 .print, .stance { fill: var(--foot) }
+.distant { --haze: 55% }
 .faint { --haze: 68% }
 .bones { fill: none; stroke: var(--foot, var(--black)); stroke-width: 3; stroke-linejoin: round }
 .joint { fill: white; stroke: var(--foot); stroke-width: 1.2 }

@@ -11,6 +11,22 @@ main { max-width: 88rem; margin-inline: auto; padding: 1rem 1.5rem 4rem; counter
 .masthead h1 { font-size: 2rem }
 .masthead p { color: var(--muted-foreground) }
 
+.definitions { position: absolute; width: 0; height: 0 }
+
+.herd { position: relative; margin: 0 0 1.25rem }
+.herd svg { display: block; width: 100%; height: 9rem; border-radius: var(--radius) }
+.herd figcaption {
+  position: absolute;
+  inset: auto auto -0.6rem 50%;
+  translate: -50%;
+  padding-inline: 0.7rem;
+  border-radius: 1rem;
+  background: var(--black);
+  color: var(--sky);
+  font-size: 0.72rem;
+  line-height: 1.15rem;
+}
+
 .bench { display: grid; grid-template-columns: minmax(0, 1fr) 20rem; gap: 2rem; align-items: start }
 .studio {
   display: grid;

@@ -1,4 +1,5 @@
 // The one clock that every moving picture follows.
+import ./rules/drum { Drum, Glimpse }
 import ./rules/run { Tick, ticks_per_stride }
 
 const slowdown = 4.0
@@ -7,11 +8,24 @@ pub var is_playing = not Window.matches_media("(prefers-reduced-motion: reduce)"
 pub var is_slow = false
 
 // How many ticks have passed. At full speed, a stride takes a second.
-pub var clock = 0
+var clock = 0
 pub live tick: Tick = @clock.floor_mod(ticks_per_stride)
 
 pub fn toggle() { @is_playing = not @is_playing }
 pub fn toggle_slow() { @is_slow = not @is_slow }
+
+// A stride takes one glimpse for each drawing.
+fn glimpses_by(ticks: Int, drum: Drum) -> Int {
+  (ticks * drum.drawings()).floor_div(ticks_per_stride)
+}
+
+pub fn glimpse(drum: Drum) -> Glimpse { glimpses_by(@clock, drum).floor_mod(drum.slots) }
+
+// Stops at the start of the next glimpse.
+pub fn step(drum: Drum) {
+  @is_playing = false
+  @clock = ((glimpses_by(@clock, drum) + 1) * ticks_per_stride).ceil_div(drum.drawings())
+}
 
 task play {
   run while @is_playing

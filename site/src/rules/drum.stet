@@ -15,6 +15,9 @@ pub type Diameter = Int where narrowest <= it <= widest
 
 pub type DrawingCount = Int where fewest_slots - 1 <= it <= most_slots + 1
 
+// Which slot is passing the eye.
+pub type Glimpse = Int where 0 <= it < most_slots
+
 pub table Travel | label: Str {
   stays_put      | "Stays put"
   advances       | "Advances"
@@ -60,18 +63,26 @@ pub fn Drum.drawing_in(self, cell: Int) -> Int {
 pub fn Drum.notches(self) -> Int { @slots * @drawings() }
 
 // Where a cell is at a glimpse, in notches to the right of the middle of the far wall.
-pub fn Drum.notch_of(self, cell: Int, glimpse: Int) -> Int {
+pub fn Drum.notch_of(self, cell: Int, glimpse: Glimpse) -> Int {
+  require 0 <= cell < @drawings()
+
   (cell * @slots + @spin.far_wall * glimpse * @drawings()).floor_mod(@notches())
+}
+
+// The same place as a share of a turn, from -0.5 on the left to 0.5 on the right.
+pub fn Drum.turns_to(self, cell: Int, glimpse: Glimpse) -> F64 {
+  turns = F64(@notch_of(cell, glimpse)) / F64(@notches())
+  if turns < 0.5 { turns } else { turns - 1.0 }
 }
 
 // What the viewer sees. At each glimpse, every animal is replaced by the next drawing of its
 // stride, in just the same place if the herd stays put, and one notch ahead if it advances.
-pub proof fn herd_runs_forward(drum: Drum, cell: Int, next_cell: Int, glimpse: u32) {
+pub proof fn herd_runs_forward(drum: Drum, cell: Int, next_cell: Int, glimpse: Glimpse) {
   require 0 <= cell < drum.drawings() and 0 <= next_cell < drum.drawings()
   require drum.drawing_in(next_cell) == (drum.drawing_in(cell) + 1) % drum.drawings()
 
   spec gain = if drum.travel == :advances { 1 } else { 0 }
-  claim drum.notch_of(next_cell, Int(glimpse) + 1)
+  claim drum.notch_of(next_cell, (glimpse + 1) % drum.slots)
     == (drum.notch_of(cell, glimpse) + gain) % drum.notches()
 }
 

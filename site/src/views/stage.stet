@@ -13,7 +13,7 @@ import ./landmarks { Landmarks }
 // The view only draws back for a large animal, so that most changes of build show at one scale.
 fn view_height(extent: Extent) -> F64 { max(240.0, max(extent.top * 1.17, extent.width() * 0.5)) }
 
-pub view Stage(run: Run) {
+pub view Stage(run: Run, on.step) {
   var shows_bones = false
   live extent = figure.extent_of(List.filled_by(8, i => figure.draw(run, i * ticks_per_stride / 8)))
   live height = view_height(@extent)
@@ -47,6 +47,9 @@ pub view Stage(run: Run) {
         } else {
           <Icon name={icons.play}/> "Play"
         }
+      </button>
+      <button class="small ghost" on.click={on.step()}>
+        <Icon name={icons.step_forward}/> "Step"
       </button>
       <button class="small ghost end" aria-pressed={player.is_slow} on.click={player.toggle_slow()}>
         <Icon name={icons.snail}/> "Slow"

@@ -1,0 +1,36 @@
+// The sizes of a drum's paper parts, in micrometers, so that they add up exactly.
+import ./drum { Drum }
+
+pub const mm = 1000
+
+pub fn millimeters(micrometers: Int) -> F64 { F64(micrometers) / F64(mm) }
+
+// The strip lies inside the wall, so it has a little less far to go.
+const strip_slack = 1500
+
+pub const slot_width = 3 * mm
+pub const rim_height = 6 * mm
+
+// A panel is the part of the wall around one slot, and a cell is the part of the strip around one
+// drawing.
+pub data Measures { panel_width: Int, cell_width: Int, strip_height: Int, slot_height: Int }
+
+pub fn Measures.new(drum: Drum) -> Measures {
+  // The wall goes once round a circle of that diameter, to within a twentieth of a millimeter.
+  spec wall = result.panel_width * drum.slots
+  claim (wall * 1000 - drum.diameter * 3_141_593).abs() <= 50_000
+
+  // The strip fits inside the wall, and is 1 to 2 mm shorter.
+  claim 1 * mm <= wall - result.cell_width * drum.drawings() <= 2 * mm
+
+  circumference = drum.diameter * 31_416 / 10
+  Measures {
+    panel_width: circumference / drum.slots,
+    cell_width: (circumference - strip_slack) / drum.drawings(),
+    strip_height: drum.diameter * 280,
+    slot_height: drum.diameter * 160,
+  }
+}
+
+// The slots begin where the strip ends, so that it never covers them.
+pub fn Measures.wall_height(self) -> Int { @strip_height + @slot_height + rim_height }

@@ -1,0 +1,50 @@
+// The strip's drawings. Each is defined once, and then used by the previews and the printed sheets
+// alike. A drawing's origin is the middle of the bottom of its cell.
+import ../art/strip { Strip, earth_height, tick_of }
+import ./beast { Beast }
+import ./landmarks { Landmarks }
+
+const distant_scale = 0.36
+
+pub view Definitions(strip: Strip) {
+  <svg class="definitions" aria-hidden="true">
+    <defs>
+      for drawing, figure in strip.figures key drawing {
+        <g id="figure-{drawing}"><Beast figure={figure}/></g>
+        <Drawing strip={strip} drawing={drawing}/>
+      }
+    </defs>
+  </svg>
+}
+
+view Drawing(strip: Strip, drawing: Int) {
+  live centered = "translate({-strip.extent.middle()} 0)"
+  live half_cell = strip.cell_width / strip.scale / 2.0
+
+  // The distant animal is a third of a stride ahead, so that the herd isn't in step.
+  live distant = (drawing + strip.figures.size / 3) % strip.figures.size
+
+  <g id="drawing-{drawing}">
+    <use
+      class="distant"
+      href="#figure-{@distant}"
+      transform="translate({-0.24 * strip.cell_width} {-strip.horizon()}) scale({strip.scale * distant_scale}) {@centered}"
+    />
+    <g class="near" transform="translate(0 {-earth_height}) scale({strip.scale}) {@centered}">
+      <Landmarks
+        run={strip.run}
+        tick={tick_of(strip.drum, drawing)}
+        left={strip.extent.middle() - @half_cell}
+        right={strip.extent.middle() + @half_cell}
+      />
+      <use href="#figure-{drawing}"/>
+    </g>
+  </g>
+}
+
+// The sky, the plain and the earth, for a flat length of strip whose bottom is at y = 0.
+pub view Backdrop(strip: Strip, left: F64, width: F64) {
+  <rect class="sky" x={left} y={-strip.height} width={width} height={strip.height}/>
+  <rect class="hills" x={left} y={-strip.horizon()} width={width} height={strip.horizon()}/>
+  <rect class="earth" x={left} y={-earth_height} width={width} height={earth_height}/>
+}

@@ -1,0 +1,38 @@
+import test_tabs { BrowserTab, css, open_tab }
+import ../helpers { number, numbers, open_paused }
+
+with test_tabs
+
+fn place(tab: BrowserTab, drawing: Int) -> F64 {
+  number(tab, ".herd use[href='#drawing-{drawing}']", "x")
+}
+
+test "at each step, the next drawing comes a little ahead of where the last one was" {
+  tab = open_tab("/")
+  expect tab.count(css(".herd use")) == 11
+  for step in 1..=12 {
+    tab.click("Step")
+
+    // The strip is 501.15 mm round, and 1/11 - 1/12 of that is 3.797 mm.
+    expect place(tab, step % 11).is_near(3.797 * F64(step), 0.01)
+  }
+
+  expect tab.is_visible("Play")
+}
+
+// How far ahead of the middle of the back the left hind hoof is, in a drawing.
+fn hoof(tab: BrowserTab, drawing: Int) -> F64 {
+  figure = tab.attribute(css("#drawing-{drawing} .near use"), "href") else panic("no figure")
+  path = tab.attribute(css("{figure} > :nth-child(2)"), "d") else panic("no hoof")
+  path[1..].cut(' ').0.to_float() else panic("the path has another form")
+}
+
+test "from one drawing to the next, a planted hoof moves back just as the grass does" {
+  tab = open_paused()
+  for drawing in 1..=2 {
+    // Each of the 11 drawings covers 30 cm of a stride of 330.
+    moved = -30.0 * F64(drawing)
+    expect numbers(tab, "#drawing-{drawing} .landmark-tuft", "transform")[0].is_near(moved, 0.02)
+    expect (hoof(tab, drawing) - hoof(tab, 0)).is_near(moved, 0.11)
+  }
+}
