@@ -39,3 +39,12 @@
 .faint { --haze: 68% }
 .bones { fill: none; stroke: var(--foot, var(--black)); stroke-width: 3; stroke-linejoin: round }
 .joint { fill: white; stroke: var(--foot); stroke-width: 1.2 }
+
+.wall { fill: var(--black) }
+.drum .wall { fill: #38281f }
+.drum .wall.inside { fill: #59443a }
+.drum .slot { fill: var(--sky) }
+.drum-shadow { fill: black; opacity: 0.13 }
+.floor { fill: #c9a971 }
+.pin { fill: #8a6a2e }
+.trim { fill: none; stroke: #d9a94f; stroke-width: 1.4; stroke-linecap: round; stroke-linejoin: round }

@@ -122,6 +122,17 @@ main { max-width: 88rem; margin-inline: auto; padding: 1rem 1.5rem 4rem; counter
   background: white;
 }
 
+.drum { display: block; width: 100%; max-width: 20rem; margin-inline: auto; cursor: grab; touch-action: pan-y; user-select: none }
+.drum:active { cursor: grabbing }
+.drum-panel figcaption { margin: 0; font-size: 0.8rem; text-align: center }
+.chips > span { width: 2.95rem; align-self: center }
+.count strong { display: block; font-family: var(--font-heading); font-size: 1.2rem }
+
+@media screen and (46rem < width <= 72rem) {
+  .drum-panel { grid-template-columns: 17rem 1fr; column-gap: 2rem; align-items: center }
+  .drum-panel h2 { grid-column: 1 / -1 }
+}
+
 @media screen and (max-width: 72rem) {
   .bench { grid-template-columns: minmax(0, 1fr) }
 }

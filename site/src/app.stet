@@ -4,6 +4,7 @@ import ./rules/design { Design }
 import ./rules/run { Run }
 import ./views/animal_panel { AnimalPanel }
 import ./views/drawings { Definitions }
+import ./views/drum_panel { DrumPanel }
 import ./views/gait_panel { GaitPanel }
 import ./views/herd { Herd }
 import ./views/stage { Stage }
@@ -26,6 +27,7 @@ view Page() {
         <AnimalPanel animal={edit @design.animal}/>
         <GaitPanel gait={edit @design.gait} run={@run}/>
       </div>
+      <DrumPanel drum={edit @design.drum} strip={@strip}/>
     </div>
   </main>
 }

@@ -1,0 +1,79 @@
+import test_tabs { BrowserTab, css, open_tab, wait }
+import ../helpers { number, numbers, open_paused }
+
+with test_tabs
+
+test "the page chooses the count of drawings, and says why" {
+  tab = open_paused()
+  expect tab.texts(css(".count")) == [
+    "11 drawings for 12 slots. With one fewer, the herd gains a place at each counterclockwise turn.",
+  ]
+  tab.click("Clockwise")
+  tab.type("Slots", "16")
+  expect tab.texts(css(".count"))
+    == ["17 drawings for 16 slots. With one more, the herd gains a place at each clockwise turn."]
+  expect tab.count(css(".herd use")) == 17 and tab.count(css(".drum .slot")) == 16
+  tab.click("Stays put")
+  tab.type("Slots", "8")
+  expect tab.texts(css(".count"))
+    == ["8 drawings for 8 slots. With one for each slot, the herd runs on the spot."]
+  expect tab.count(css(".herd use")) == 8 and tab.count(css(".drum .slot")) == 8
+}
+
+fn place(tab: BrowserTab, drawing: Int) -> F64 {
+  number(tab, ".herd use[href='#drawing-{drawing}']", "x")
+}
+
+test "the herd does what its button says, whichever way the drum spins" {
+  // The strip is 501.15 mm round, which is divided by 12 × 13 or by 12 × 11.
+  (travel, spin, gain) = each(
+    ("Stays put", "Clockwise", 0.0),
+    ("Stays put", "Counterclockwise", 0.0),
+    ("Advances", "Clockwise", 3.213),
+    ("Advances", "Counterclockwise", 3.797),
+  )
+  tab = open_paused()
+  tab.click(travel)
+  tab.click(spin)
+  before = place(tab, 1)
+  tab.click("Step")
+  expect (place(tab, 2) - before).is_near(gain, 0.001)
+}
+
+fn arrow_points_right(tab: BrowserTab) -> Bool { number(tab, ".drum .shaft", "d") < 0.0 }
+
+test "the arrow on the near wall shows the spin" {
+  tab = open_paused()
+  expect arrow_points_right(tab)
+  tab.click("Clockwise")
+  expect not arrow_points_right(tab)
+}
+
+fn on_far_wall(tab: BrowserTab) -> F64 {
+  numbers(tab, ".drum use[href='#drawing-0']", "transform")[4]
+}
+
+test "the wall that's dragged follows the pointer, until it's let go" {
+  (y, way) = each((-80.0, 1.0), (30.0, -1.0))
+  tab = open_paused()
+  tab.point_at(css(".drum"), 0.0, y)
+  tab.pointer_down()
+  tab.point_at(css(".drum"), 10.0, y)
+  tab.pointer_up()
+  tab.point_at(css(".drum"), 30.0, y)
+  expect on_far_wall(tab).is_near(10.0 * way, 0.5)
+}
+
+fn is_moving(tab: BrowserTab) -> Bool {
+  before = number(tab, ".foot-left_hind .playhead", "d")
+  wait(200ms)
+  number(tab, ".foot-left_hind .playhead", "d") != before
+}
+
+test "a finger stops the drum, which runs on if the touch is interrupted" {
+  tab = open_tab("/")
+  tab.finger_down(css(".drum"), 0.0, 30.0)
+  expect not is_moving(tab)
+  tab.cancel_touch()
+  expect is_moving(tab)
+}
