@@ -1,5 +1,6 @@
 @import "stet/look";
 @import "./inks.css";
+@import "./paper.css";
 
 @palette { color: #b04a24; gray: warm }
 

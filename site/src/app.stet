@@ -7,6 +7,7 @@ import ./views/drawings { Definitions }
 import ./views/drum_panel { DrumPanel }
 import ./views/gait_panel { GaitPanel }
 import ./views/herd { Herd }
+import ./views/print_panel { PrintPanel }
 import ./views/stage { Stage }
 
 view Page() {
@@ -29,5 +30,6 @@ view Page() {
       </div>
       <DrumPanel drum={edit @design.drum} strip={@strip}/>
     </div>
+    <PrintPanel strip={@strip}/>
   </main>
 }

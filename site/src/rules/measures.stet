@@ -9,11 +9,12 @@ pub fn millimeters(micrometers: Int) -> F64 { F64(micrometers) / F64(mm) }
 const strip_slack = 1500
 
 pub const slot_width = 3 * mm
+pub const slot_height = 22 * mm
 pub const rim_height = 6 * mm
 
 // A panel is the part of the wall around one slot, and a cell is the part of the strip around one
 // drawing.
-pub data Measures { panel_width: Int, cell_width: Int, strip_height: Int, slot_height: Int }
+pub data Measures { panel_width: Int, cell_width: Int, strip_height: Int }
 
 pub fn Measures.new(drum: Drum) -> Measures {
   // The wall goes once round a circle of that diameter, to within a twentieth of a millimeter.
@@ -28,9 +29,8 @@ pub fn Measures.new(drum: Drum) -> Measures {
     panel_width: circumference / drum.slots,
     cell_width: (circumference - strip_slack) / drum.drawings(),
     strip_height: drum.diameter * 280,
-    slot_height: drum.diameter * 160,
   }
 }
 
 // The slots begin where the strip ends, so that it never covers them.
-pub fn Measures.wall_height(self) -> Int { @strip_height + @slot_height + rim_height }
+pub fn Measures.wall_height(self) -> Int { @strip_height + slot_height + rim_height }

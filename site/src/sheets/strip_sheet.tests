@@ -1,0 +1,31 @@
+import test_tabs { css }
+import ../helpers { number, open_paused }
+
+with test_tabs
+
+test "the strip has each drawing once, evenly spaced, on pieces that add up to its length" {
+  tab = open_paused()
+  expect tab.texts(css(".shown .note"))
+    == ["11 drawings for a 160 mm drum with 12 slots, spun counterclockwise."]
+  expect tab.count(css(".printout-strip use")) == 11
+
+  // A circle of 160 mm, less 1.5 mm of slack, makes 11 cells of 45.56 mm.
+  for (piece, first, count) in [("a", 0, 3), ("b", 3, 4), ("c", 7, 4)] {
+    expect number(tab, ".strip-{piece} > path:first-of-type", "d").is_near(45.56 * F64(count), 0.01)
+    for place in 0..count {
+      x = number(tab, ".strip-{piece} use[href='#drawing-{first + place}']", "x")
+      expect x.is_near(22.78 + 45.56 * F64(place), 0.01)
+    }
+  }
+
+  expect tab.texts(css(".shown .tab-words"))
+    == ["A: glue behind B", "B: glue behind C", "C: glue behind A"]
+}
+
+test "a strip for a clockwise drum runs from right to left" {
+  tab = open_paused()
+  tab.click("Clockwise")
+  tab.type("Slots", "8")
+  expect tab.texts(css(".shown .numeral")).join(" ") == "9 8 7 6 5 4 3 2 1"
+  expect tab.attribute(css(".strip-a use:first-of-type"), "href") == "#drawing-8"
+}
