@@ -2,9 +2,13 @@
 .paper { display: block; background: white; font-size: 3.4px }
 .paper text { fill: var(--black) }
 .paper .title { font: 700 5.5px var(--font-heading) }
+.paper .step { font-size: 4.2px }
 .paper .fine { font-size: 2.7px }
 .paper .centered { text-anchor: middle }
 .cut { fill: none; stroke: var(--black); stroke-width: 0.2 }
+.fold { stroke-dasharray: 2 1.5; stroke-width: 0.5 }
+.seam { stroke-dasharray: 0.2 1 }
+.hole { fill: white }
 
 @media screen {
   .print-panel {
@@ -15,6 +19,7 @@
     padding-top: 1.5rem;
     border-top: 1px solid var(--border);
   }
+  .print-panel ol { display: grid; gap: 0.4rem; padding-inline-start: 1.2rem }
   .printout { padding: 3%; border-radius: 2px; background: white; box-shadow: 0 1px 3px #0003, 0 8px 24px #0001 }
   .printout:not(.shown) { display: none }
   .paper { width: 100%; height: auto }

@@ -5,8 +5,9 @@ pub const mm = 1000
 
 pub fn millimeters(micrometers: Int) -> F64 { F64(micrometers) / F64(mm) }
 
-// The strip lies inside the wall, so it has a little less far to go.
+// The strip and the base lie inside the wall, so they leave room for its thickness.
 const strip_slack = 1500
+const base_slack = 500
 
 pub const slot_width = 3 * mm
 pub const slot_height = 22 * mm
@@ -14,7 +15,7 @@ pub const rim_height = 6 * mm
 
 // A panel is the part of the wall around one slot, and a cell is the part of the strip around one
 // drawing.
-pub data Measures { panel_width: Int, cell_width: Int, strip_height: Int }
+pub data Measures { panel_width: Int, cell_width: Int, strip_height: Int, base_diameter: Int }
 
 pub fn Measures.new(drum: Drum) -> Measures {
   // The wall goes once round a circle of that diameter, to within a twentieth of a millimeter.
@@ -29,6 +30,7 @@ pub fn Measures.new(drum: Drum) -> Measures {
     panel_width: circumference / drum.slots,
     cell_width: (circumference - strip_slack) / drum.drawings(),
     strip_height: drum.diameter * 280,
+    base_diameter: drum.diameter * mm - base_slack,
   }
 }
 

@@ -6,8 +6,9 @@ import ./measures { Measures, mm, slot_width }
 // This fits both A4 and Letter on their sides, with margins of 10 mm.
 pub const sheet_width = 255 * mm
 pub const sheet_height = 186 * mm
-pub const heading_height = 12 * mm
+const heading_height = 10 * mm
 pub const left_edge = 1 * mm
+pub const base_top = 11 * mm
 
 // A tab joins a piece to the next, and teeth join the wall to the base.
 pub const tab_width = 8 * mm
@@ -41,6 +42,7 @@ spec fn is_on_sheet(top: Int, width: Int, height: Int) -> Bool {
 
 pub proof fn pieces_fit_their_sheets(drum: Drum, piece: Piece) {
   spec sizes = Measures(drum)
+  claim is_on_sheet(base_top, sizes.base_diameter, sizes.base_diameter)
   claim is_on_sheet(
     piece.strip_top,
     piece.count(drum.drawings()) * sizes.cell_width,

@@ -28,6 +28,7 @@ pub view Paper(title: Str, note: Str, children: view()) {
 pub view Tab(piece: Piece, x: F64, length: F64) {
   live across = millimeters(tab_width)
 
+  <path class="cut seam" d="M {x} 0 v {length}"/>
   <path class="cut" d="M {x} 0 l {@across} 3 v {length - 6.0} l {-@across} 3"/>
   <text class="fine centered tab-words" transform="translate({x + 3.0} {length / 2.0}) rotate(90)">
     "{piece.letter}: glue behind {piece.next().letter}"

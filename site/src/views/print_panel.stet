@@ -2,14 +2,21 @@
 import icons { Icon }
 import widgets/tabs
 import ../art/strip { Strip }
+import ../sheets/base_sheet { BaseSheet }
 import ../sheets/strip_sheet { StripSheet }
+import ../sheets/wall_sheets { FirstWallSheet, SecondWallSheet }
+import ./wording
 
 table Sheet | label: Str {
   strip     | "Strip"
+  wall      | "Wall"
+  more_wall | "More wall"
+  base      | "Base"
 }
 
 pub view PrintPanel(strip: Strip) {
   var shown = Sheet.strip
+  var is_inked = true
 
   <section class="print-panel" id="print">
     <div class="panel">
@@ -17,7 +24,16 @@ pub view PrintPanel(strip: Strip) {
       <button class="primary" on.click={Window.print()}>
         <Icon name={icons.printer}/> "Print {Sheet.all.size.with_noun("sheet", "sheets")}"
       </button>
-      <p class="muted">"Use A4 or Letter, on its side, at actual size."</p>
+      <p class="muted">
+        "Use A4 or Letter, on its side, at actual size. The wall and the base need thin card."
+      </p>
+      <label><input type="checkbox" checked={edit @is_inked}/> "Print the wall dark"</label>
+      if not @is_inked {
+        <p class="muted">"Paint it black, or trace it onto black card, for a clear picture."</p>
+      }
+      <ol>
+        for i, step in wording.assembly(strip.drum) key i { <li>{step}</li> }
+      </ol>
     </div>
     <div class="sheets">
       <tabs.Tabs
@@ -34,6 +50,9 @@ pub view PrintPanel(strip: Strip) {
           <div class="printout printout-{sheet.name}" class.shown={sheet == @shown}>
             match sheet {
               :strip => <StripSheet strip={strip}/>
+              :wall => <FirstWallSheet drum={strip.drum} is_inked={@is_inked}/>
+              :more_wall => <SecondWallSheet drum={strip.drum} is_inked={@is_inked}/>
+              :base => <BaseSheet drum={strip.drum}/>
             }
           </div>
         }

@@ -1,4 +1,5 @@
 // The phrases that the screen and the printed sheets share.
+import ../rules/drum { Drum }
 import ../rules/gait { Gait }
 import ../rules/named_gaits { name_of }
 
@@ -11,4 +12,15 @@ pub fn flight(gait: Gait) -> Text {
     0 => "with a foot always on the ground"
     percent => "with all four feet in the air {percent}% of the time"
   }
+}
+
+pub fn assembly(drum: Drum) -> List<Text> {
+  [
+    "Cut out every piece along its solid line, and then the {drum.slots} slots.",
+    "Glue the wall's three pieces into a ring, with the printed side out and each tab just hidden.",
+    "Fold the teeth in along the dashes, and glue them under the base.",
+    "Glue the strip's three pieces into a ring, with the herd facing in, and stand it in the drum.",
+    "Push a pin down through the middle of the base, through a bead, and into a cork.",
+    "Under a bright lamp, spin it {drum.spin.name} about once a second, and look through the slots.",
+  ]
 }
