@@ -35,3 +35,11 @@ pub fn prints_behind(run: Run, foot: Foot, tick: Tick, left: F64) -> List<F64> {
   latest = centimeters(run.print_under(foot, tick) - run.traveled(tick))
   List.filled_by(strides_in_view, age => latest - F64(age * run.stride)).filter(x => x > left)
 }
+
+// All of a foot's prints on a length of track, in centimeters from a print of the left hind foot.
+pub fn track(run: Run, foot: Foot, length: Int) -> List<F64> {
+  ahead = run.footprint(foot, 0) - run.footprint(:left_hind, 0)
+  first = centimeters(ahead.floor_mod(run.stride * micrometers_per_cm))
+  prints = List.filled_by(length / run.stride + 1, number => first + F64(number * run.stride))
+  prints.filter(x => x <= F64(length))
+}

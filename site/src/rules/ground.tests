@@ -25,3 +25,17 @@ test "a print appears only once its foot has landed" {
   expect prints_behind(walk(), :left_fore, 2400, -150.0) == [-17.0, -117.0]
   expect prints_behind(walk(), :left_fore, 2500, -150.0) == [82.0, -18.0, -118.0]
 }
+
+test "the track has the prints that the running animal leaves" (
+  animal: Animal,
+  gait: Gait,
+  foot: Foot,
+  tick: Tick,
+) {
+  run = Run(animal, gait)
+  start = prints_behind(run, :left_hind, tick, -1e9)[4]
+  left = prints_behind(run, foot, tick, -1e9)
+  for x in track(run, foot, 2 * run.stride) {
+    expect left.any(print => print.is_near(start + x, 1e-6))
+  }
+}

@@ -3,15 +3,17 @@ import icons { Icon }
 import widgets/tabs
 import ../art/strip { Strip }
 import ../sheets/base_sheet { BaseSheet }
+import ../sheets/footprint_sheet { FootprintSheet }
 import ../sheets/strip_sheet { StripSheet }
 import ../sheets/wall_sheets { FirstWallSheet, SecondWallSheet }
 import ./wording
 
-table Sheet | label: Str {
-  strip     | "Strip"
-  wall      | "Wall"
-  more_wall | "More wall"
-  base      | "Base"
+table Sheet  | label: Str {
+  strip      | "Strip"
+  wall       | "Wall"
+  more_wall  | "More wall"
+  base       | "Base"
+  footprints | "Footprints"
 }
 
 pub view PrintPanel(strip: Strip) {
@@ -53,6 +55,7 @@ pub view PrintPanel(strip: Strip) {
               :wall => <FirstWallSheet drum={strip.drum} is_inked={@is_inked}/>
               :more_wall => <SecondWallSheet drum={strip.drum} is_inked={@is_inked}/>
               :base => <BaseSheet drum={strip.drum}/>
+              :footprints => <FootprintSheet strip={strip}/>
             }
           </div>
         }

@@ -13,7 +13,7 @@ test "a printout has only the sheets, at their true size, even from a phone" {
     and not tab.is_visible(css("h1"))
     and not tab.is_visible(css("h2"))
   boxes = tab.bounding_boxes(css(".paper"))
-  expect boxes.size == 4
+  expect boxes.size == 5
   for box in boxes {
     expect box.width.is_near(255.0 * pixels_per_mm, 0.1)
       and box.height.is_near(186.0 * pixels_per_mm, 0.1)

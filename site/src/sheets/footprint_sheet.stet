@@ -1,0 +1,85 @@
+// A chart of where the feet land, and when.
+import ../art/strip { Strip, tick_of }
+import ../rules/gait { Foot }
+import ../rules/ground
+import ../rules/run { Run, ticks_per_stride }
+import ../views/gait_panel { StanceBars }
+import ../views/wording
+import ./paper { Paper }
+
+const left = 24.0
+const width = 222.0
+
+pub view FootprintSheet(strip: Strip) {
+  live gait = strip.run.gait
+
+  <Paper
+    title="{strip.run.animal.species.label} tracks"
+    note="{wording.gait_name(@gait)}, {wording.flight(@gait)}."
+  >
+    <g transform="translate({left} 52)"><Track run={strip.run}/></g>
+    <g transform="translate({left} 136)"><Timing strip={strip}/></g>
+  </Paper>
+}
+
+// Seen from above, the left feet are at the top. Each has its own line, so no print hides another.
+table line_of(foot: Foot) -> F64 {
+  :left_hind  => -15.0
+  :left_fore  => -6.0
+  :right_fore => 6.0
+  :right_hind => 15.0
+}
+
+const cloven_hoof = "M-3.5-.4Q-4.5-4-1-3.4T4.5-.6ZM-3.5 .4Q-4.5 4-1 3.4T4.5 .6Z"
+const whole_hoof = "M-3.5-2.6C6.5-7.5 6.5 7.5-3.5 2.6V1.2L0 0L-3.5-1.2Z"
+
+view Track(run: Run) {
+  // It shows at least two strides.
+  live meters = (2 * run.stride).ceil_div(100)
+  live scale = width / F64(100 * @meters)
+  live stride = F64(run.stride) * @scale
+  live hoof = if run.animal.species == :horse { whole_hoof } else { cloven_hoof }
+
+  <rect class="sky" x="-6" y="-23" width={width + 12.0} height="46" rx="2"/>
+  <path class="cut" d="M 0 -24 v -3 h {@stride} v 3"/>
+  <text class="stride" y="-29">
+    "One stride is {run.stride} cm"
+    if run.is_shortened() { ", shortened from {run.gait.wanted_stride} cm" }
+  </text>
+  for foot in Foot.all {
+    <g class="track foot-{foot.name}" transform="translate(0 {line_of(foot)})">
+      <text x={1.0 - left} y="1.2">{foot.label}</text>
+      for i, x in ground.track(run, foot, 100 * @meters) key i {
+        <path class="print" d={@hoof} transform="translate({x * @scale} 0)"/>
+      }
+    </g>
+  }
+  for decimeter in 0..=10 * @meters {
+    x = F64(10 * decimeter) * @scale
+    is_meter = decimeter % 10 == 0
+    <path class="cut" d="M {x} 24 v {if is_meter { 4 } else { 2 }}"/>
+    if is_meter {
+      <text class="centered meter" x={x} y="32">"{decimeter / 10} m"</text>
+    }
+  }
+}
+
+// Each drawing stands over its moment in the stride.
+view Timing(strip: Strip) {
+  live scale = min(width / F64(strip.figures.size) / strip.extent.width(), 25.0 / strip.extent.top)
+
+  <text class="title" x={1.0 - left} y="-36">"Which feet are down in each drawing"</text>
+  for row, foot in Foot.all key row {
+    <g class="timing foot-{foot.name}" transform="translate(0 {10 * row})">
+      <text x={1.0 - left} y="5.2">{foot.label}</text>
+      <rect class="sky" width={width} height="8"/>
+      <g transform="scale({width / 100.0} 0.8)"><StanceBars gait={strip.run.gait} foot={foot}/></g>
+    </g>
+  }
+  for drawing in 0..strip.figures.size {
+    x = width * F64(tick_of(strip.drum, drawing)) / F64(ticks_per_stride)
+    <use href="#figure-{drawing}" transform="translate({x} -5) scale({@scale})"/>
+    <path class="cut" d="M {x} -3 v 44"/>
+    <text class="centered" x={x} y="45.5">"{drawing + 1}"</text>
+  }
+}
