@@ -9,6 +9,8 @@
 main { max-width: 88rem; margin-inline: auto; padding: 1rem 1.5rem 4rem; counter-reset: step }
 
 .masthead { display: flex; flex-wrap: wrap; align-items: baseline; gap: 0.25rem 1rem; margin-bottom: 0.75rem }
+.masthead > * { margin: 0 }
+.masthead .row { --gap: 0.25rem; align-self: center; margin-inline-start: auto }
 .masthead h1 { font-size: 2rem }
 .masthead p { color: var(--muted-foreground) }
 

@@ -1,3 +1,10 @@
+// The page, and the design that all its panels share.
+import icons { Icon }
+import router
+import storage
+import extra/undo
+import widgets/shortcuts
+import widgets/toasts
 import ./art/strip { Strip }
 import ./player
 import ./rules/design { Design }
@@ -8,21 +15,72 @@ import ./views/drum_panel { DrumPanel }
 import ./views/gait_panel { GaitPanel }
 import ./views/herd { Herd }
 import ./views/print_panel { PrintPanel }
+import ./views/share_button { ShareButton }
 import ./views/stage { Stage }
 
-view Page() {
-  var design = Design {}
-  live run = Run(@design.animal, @design.gait)
-  live strip = Strip(@run, @design.drum)
+live saved = storage.slot("design", Design {})
+var design = @saved.value
+live run = Run(@design.animal, @design.gait)
+live strip = Strip(@run, @design.drum)
 
-  <main class="coat-{@design.animal.species.name}">
-    <header class="masthead">
-      <h1>"A Herd on a Drum"</h1>
-      <p>"Shape an animal, time its feet, and print a zoetrope that sets it running."</p>
-    </header>
+// The design as it was when the last click or drag ended, so that a whole drag is one step to undo.
+var settled = @saved.value
+var history = undo.History<Design>.new()
+
+// A linked herd isn't saved until it's changed, so looking at a friend's doesn't lose your own.
+task open_link {
+  code = router.query("herd") else return
+  if Design.from_code(code) is some(linked) {
+    @history.change(edit @design, it => it = linked)
+    @settled = linked
+  } else {
+    toasts.show("That link is damaged, so its herd can't be shown.", kind: :error)
+  }
+}
+
+fn save() {
+  @settled = @design
+  @saved.set(@design)
+
+  // A reload would otherwise bring the linked herd back.
+  if router.query("herd") is not none { router.replace("/") }
+}
+
+fn settle() {
+  if @design == @settled { return }
+
+  @history.record(@settled)
+  save()
+}
+
+type Retrace = undo | redo
+
+fn retrace(way: Retrace) {
+  settle()
+  has_moved = match way {
+    :undo => @history.undo(edit @design)
+    :redo => @history.redo(edit @design)
+  }
+
+  if has_moved { save() }
+}
+
+const commands = [
+  shortcuts.Command { id: Retrace.undo, label: "Undo", keys: "mod+z" },
+  shortcuts.Command { id: Retrace.redo, label: "Redo", keys: "mod+shift+z" },
+]
+
+view Page() {
+  var listener = shortcuts.Listener()
+
+  <main
+    class="coat-{@design.animal.species.name}"
+    on.keydown={if @listener.press(event, commands) is some(way) { retrace(way) }}
+  >
+    <Masthead/>
     <Definitions strip={@strip}/>
     <Herd strip={@strip}/>
-    <div class="bench">
+    <div class="bench" on.click={settle()} on.change={settle()}>
       <div class="studio">
         <Stage run={@run} on.step={player.step(@design.drum)}/>
         <AnimalPanel animal={edit @design.animal}/>
@@ -31,5 +89,35 @@ view Page() {
       <DrumPanel drum={edit @design.drum} strip={@strip}/>
     </div>
     <PrintPanel strip={@strip}/>
+    <toasts.ToastList/>
   </main>
+}
+
+view Masthead() {
+  <header class="masthead">
+    <h1>"A Herd on a Drum"</h1>
+    <p>"Shape an animal, time its feet, and print a zoetrope that sets it running."</p>
+    <div class="row">
+      <button
+        class="ghost icon"
+        aria-label="Undo"
+        disabled={not @history.can_undo()}
+        on.click={retrace(:undo)}
+      >
+        <Icon name={icons.undo_2}/>
+      </button>
+      <button
+        class="ghost icon"
+        aria-label="Redo"
+        disabled={not @history.can_redo()}
+        on.click={retrace(:redo)}
+      >
+        <Icon name={icons.redo_2}/>
+      </button>
+      <ShareButton design={@design}/>
+      <button on.click={Window.scroll_to("print")}>
+        <Icon name={icons.scissors}/> "See the sheets"
+      </button>
+    </div>
+  </header>
 }

@@ -1,4 +1,5 @@
 // Everything that a person chooses. All the rest is worked out from this.
+import codec
 import json { Json }
 import ./animal { Animal }
 import ./drum { Drum }
@@ -12,3 +13,11 @@ pub data Design {
 }
 
 pub Design is Json
+
+// A design as one word, which is safe in an address.
+pub fn Design.code(self) -> Text { codec.base64_url(json.encode(self)) }
+
+pub fn Design.from_code(code: Str) -> Design? {
+  bytes = try codec.from_base64_exact(code, codec.base64_url_safe)
+  json.try_decode<Design>(try bytes.utf8())
+}

@@ -1,0 +1,97 @@
+import test_tabs { css, open_tab }
+import ./helpers { open_paused }
+import ./rules/animal { Animal }
+
+with test_tabs
+
+test "a design outlasts a reload" {
+  tab = open_paused()
+  tab.click("Bison")
+  tab.type("Left fore", "44")
+  tab.click("Stays put")
+  tab.reload()
+  expect tab.value("Hump") == "90" and tab.value("Left fore") == "44"
+  expect tab.has_text(css(".count"), "12 drawings for 12 slots.")
+}
+
+test "Undo brings back a build that a species replaced, even if it was clicked twice" {
+  tab = open_paused()
+  expect tab.is_disabled("Undo")
+  tab.type("Legs", "77")
+  tab.click("Horse")
+  tab.click("Horse")
+  tab.click("Undo")
+  expect tab.value("Legs") == "77"
+  tab.press("ctrl+shift+z")
+  expect tab.value("Legs") == "135" and tab.is_disabled("Redo")
+  tab.press("ctrl+z")
+  tab.reload()
+  expect tab.value("Legs") == "77"
+}
+
+test "a whole drag of a footfall is one step to undo" {
+  tab = open_paused()
+  tab.point_at("Left hind", 12.0, 12.0)
+  tab.pointer_down()
+  for x in [50.0, 100.0, 600.0] { tab.point_at("Left hind", x, 12.0) }
+  tab.pointer_up()
+  expect tab.value("Left hind") == "99"
+  tab.click("Undo")
+  expect tab.value("Left hind") == "0" and tab.is_disabled("Undo")
+}
+
+test "a copied link shows the same herd in another browser" {
+  tab = open_paused()
+  tab.click("Ram")
+  tab.type("Slots", "9")
+  tab.click("Copy link")
+  link = tab.copied() else ""
+  expect link.starts_with("http")
+  friend = open_tab("/?{link.cut('?').1 else ""}", browser: "friend")
+  expect friend.value("Legs") == "90" and friend.value("Slots") == "9"
+}
+
+fn giraffe_link() -> Text { "/?herd={Design { animal: Animal(:giraffe) }.code()}" }
+
+test "looking at a linked herd doesn't lose your own" {
+  tab = open_paused()
+  tab.type("Legs", "77")
+  tab.visit(giraffe_link())
+  tab.click("Pause")
+  expect tab.value("Legs") == "160"
+  tab.visit("/")
+  expect tab.value("Legs") == "77"
+}
+
+test "a change to a linked herd is kept, and Undo leads back to your own" {
+  tab = open_paused(giraffe_link())
+  tab.type("Neck", "30")
+  expect tab.address() == "/" and open_paused().value("Neck") == "30"
+  tab.click("Undo")
+  expect tab.value("Neck") == "130"
+  tab.click("Undo")
+  expect tab.value("Neck") == "50"
+}
+
+test "a damaged link says so, and a damaged save starts over" {
+  tab = open_paused("/?herd=eyJhbmlt")
+  expect tab.has_text(css(".toast"), "That link is damaged")
+  tab.store(:local, "design", `{"drum":{"slots":0}}`)
+  tab.visit("/")
+  expect tab.value("Slots") == "12"
+}
+
+test "the page fits a phone, a tablet and a laptop" {
+  tab = open_paused()
+  for width in [360, 768, 1180] {
+    tab.resize(width, 800)
+    expect not tab.overflows_horizontally(css("html"))
+  }
+}
+
+test "random use never breaks the page" {
+  set_time_limit(120s)
+  tab = open_paused()
+  tab.set_frame_rate(4)
+  tab.run_random_steps(40)
+}

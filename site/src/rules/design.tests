@@ -1,0 +1,9 @@
+test "a design reads back from its code" (design: Design) {
+  expect Design.from_code(design.code()) == design
+}
+
+test "a code is refused if it's cut short, or has a number that no slider gives" {
+  expect Design.from_code(Design {}.code()[..40]) is none
+  expect Design.from_code(codec.base64_url(`{"drum":{"slots":9}}`)) is not none
+  expect Design.from_code(codec.base64_url(`{"drum":{"slots":0}}`)) is none
+}
