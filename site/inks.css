@@ -9,8 +9,8 @@
 
 .coat-gazelle { --coat: #cb7a33; --shade: #96521f; --pale: #f1d6ab; --dark: #542e1a; --horn: #38261c }
 .coat-stag { --coat: #9c4f2b; --shade: #6a331b; --pale: #e6bd88; --dark: #5d2e1a; --horn: #806544 }
-.coat-ram { --coat: #74645a; --shade: #4b3f39; --pale: #cdbba0; --dark: #4b3f39; --horn: #bd8434 }
-.coat-bison { --coat: #68432a; --shade: #3f281a; --pale: #96622f; --dark: #4d301e; --horn: #c4ae88 }
+.coat-ram { --coat: #5f5049; --shade: #3d332e; --pale: #a3907c; --dark: #3d332e; --horn: #d09338 }
+.coat-bison { --coat: #68432a; --shade: #3f281a; --pale: #96622f; --dark: #4d301e; --horn: #b0956a }
 .coat-horse { --coat: #a6452a; --shade: #712b1a; --pale: #f1d6ab; --dark: #33201a; --horn: #c49a48 }
 .coat-giraffe { --coat: #dfa74c; --shade: #b07a2e; --pale: #f1d6ab; --dark: #8c481f; --horn: #65351a }
 

@@ -54,6 +54,8 @@ main { max-width: 88rem; margin-inline: auto; padding: 1rem 1.5rem 4rem; counter
 .slider input { grid-column: auto; width: 100%; min-width: 0; margin: 0 }
 .reading { color: var(--muted-foreground); font-variant-numeric: tabular-nums; font-weight: 400; text-align: end }
 
+.hint { margin: 0; color: var(--muted-foreground); font-size: 0.8rem; text-align: center }
+
 .chips { display: flex; flex-wrap: wrap; gap: 0.3rem }
 .chips button { border-radius: 1rem }
 .chips [aria-pressed="true"] { background: var(--primary); border-color: var(--primary); color: var(--primary-foreground) }
@@ -64,6 +66,7 @@ main { max-width: 88rem; margin-inline: auto; padding: 1rem 1.5rem 4rem; counter
 .play { min-width: 5.25rem }
 
 .animal-panel { grid-area: animal }
+.animal-panel .chips button { flex: auto; padding-inline: 0.3rem }
 .species { display: grid; grid-template-columns: repeat(3, 1fr); gap: 0.4rem }
 .species button {
   display: grid;
@@ -127,7 +130,6 @@ main { max-width: 88rem; margin-inline: auto; padding: 1rem 1.5rem 4rem; counter
 
 .drum { display: block; width: 100%; max-width: 20rem; margin-inline: auto; cursor: grab; touch-action: pan-y; user-select: none }
 .drum:active { cursor: grabbing }
-.drum-panel figcaption { margin: 0; font-size: 0.8rem; text-align: center }
 .chips > span { width: 2.95rem; align-self: center }
 .count strong { display: block; font-family: var(--font-heading); font-size: 1.2rem }
 
@@ -143,6 +145,7 @@ main { max-width: 88rem; margin-inline: auto; padding: 1rem 1.5rem 4rem; counter
 /* On a phone, the animal stays in sight while its sliders scroll under it. */
 @media screen and (max-width: 46rem) {
   main { padding-inline: 1rem }
+  .herd svg { height: 6rem }
   .studio { display: flex; flex-direction: column; gap: 1rem }
   @media (min-height: 36rem) {
     .stage { position: sticky; top: 0; z-index: 1 }

@@ -33,5 +33,11 @@ pub fn Strip.new(run: Run, drum: Drum) -> Strip {
 
 pub fn Strip.length(self) -> F64 { @cell_width * F64(@figures.size) }
 
-// How high the plain reaches, which is where the distant animals run.
-pub fn Strip.horizon(self) -> F64 { 0.64 * @height }
+// How high the plain reaches. The distant animals run there, clear of the near ones' backs.
+pub fn Strip.horizon(self) -> F64 {
+  (earth_height + F64(@run.animal.legs + 22) * @scale).clamp(0.5 * @height, 0.8 * @height)
+}
+
+pub fn Strip.distant_scale(self) -> F64 {
+  min(@scale / 2.0, (@height - @horizon() - margin) / @extent.top)
+}

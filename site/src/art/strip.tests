@@ -3,6 +3,7 @@ import ../rules/design { Design }
 test "no drawing crosses the edge of its cell, where it could be cut" (design: Design) {
   strip = Strip(Run(design.animal, design.gait), design.drum)
   expect strip.figures.size == design.drum.drawings()
+  expect strip.horizon() < strip.horizon() + strip.extent.top * strip.distant_scale() < strip.height
   for layer in strip.figures.flat_map(layers => layers) {
     for outline in layer.outlines {
       expect outline.all(

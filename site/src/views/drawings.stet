@@ -4,8 +4,6 @@ import ../art/strip { Strip, earth_height, tick_of }
 import ./beast { Beast }
 import ./landmarks { Landmarks }
 
-const distant_scale = 0.36
-
 pub view Definitions(strip: Strip) {
   <svg class="definitions" aria-hidden="true">
     <defs>
@@ -28,7 +26,7 @@ view Drawing(strip: Strip, drawing: Int) {
     <use
       class="distant"
       href="#figure-{@distant}"
-      transform="translate({-0.24 * strip.cell_width} {-strip.horizon()}) scale({strip.scale * distant_scale}) {@centered}"
+      transform="translate({-0.24 * strip.cell_width} {-strip.horizon()}) scale({strip.distant_scale()}) {@centered}"
     />
     <g class="near" transform="translate(0 {-earth_height}) scale({strip.scale}) {@centered}">
       <Landmarks

@@ -16,7 +16,7 @@ pub view DrumPanel(edit drum: Drum, strip: Strip) {
     <h2>"Fit it to a drum"</h2>
     <figure>
       <DrumPicture strip={strip}/>
-      <figcaption class="muted">"Drag the drum to turn it by hand."</figcaption>
+      <figcaption class="hint">"Drag the drum to turn it by hand."</figcaption>
     </figure>
     <div class="panel">
       <div class="chips" role="group" aria-label="The herd">

@@ -35,11 +35,7 @@ pub view GaitPanel(edit gait: Gait, run: Run) {
     <div class="footfalls">
       for foot in Foot.all { <Footfall foot={foot} gait={edit @gait}/> }
     </div>
-    <p class="gait-summary">
-      <strong>{wording.gait_name(@gait)}</strong>
-      ", {wording.flight(@gait)}. "
-      <span class="muted">"Drag a dot to change when that foot lands."</span>
-    </p>
+    <p class="hint">"Drag a dot to change when that foot lands."</p>
     <Slider
       label="Time on the ground"
       unit="%"
@@ -56,11 +52,14 @@ pub view GaitPanel(edit gait: Gait, run: Run) {
       high={longest_stride}
       on.slide={@gait.wanted_stride = value}
     />
+    <p class="gait-summary">
+      <strong>{wording.gait_name(@gait)}</strong> ", {wording.flight(@gait)}."
+    </p>
     <p class="reach" class.warning={run.is_shortened()} role="status">
       if run.is_shortened() {
-        "Shortened to {run.stride} cm. Longer legs, or less time on the ground, would reach further."
+        "Shortened to {run.stride} cm. A longer stride needs longer legs, or less time on the ground."
       } else {
-        "That's within the legs' reach."
+        "The stride is within the legs' reach."
       }
     </p>
   </section>

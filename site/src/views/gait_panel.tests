@@ -71,5 +71,5 @@ test "a stride beyond the legs' reach is shortened, and comes back with longer l
   expect (number(tab, latest, "cx") - number(tab, "{latest} + .print", "cx")).is_near(120.0, 1e-6)
 
   tab.type("Legs", "100")
-  expect tab.texts(css(".reach")) == ["That's within the legs' reach."]
+  expect tab.texts(css(".reach")) == ["The stride is within the legs' reach."]
 }
