@@ -80,7 +80,7 @@ view Page() {
     <Masthead/>
     <Definitions strip={@strip}/>
     <Herd strip={@strip}/>
-    <div class="bench" on.click={settle()} on.change={settle()}>
+    <div class="bench" role="presentation" on.click={settle()} on.change={settle()}>
       <div class="studio">
         <Stage run={@run} on.step={player.step(@design.drum)}/>
         <AnimalPanel animal={edit @design.animal}/>

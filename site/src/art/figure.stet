@@ -1,5 +1,4 @@
 // A whole animal, as layers of flat color from the back to the front.
-import ../rules/gait { Foot }
 import ../rules/run { Run, Tick }
 import ./body { Body }
 import ./coats

@@ -1,6 +1,6 @@
 import ../rules/animal { Animal, Horns }
 import ../rules/named_gaits { NamedGait }
-import ../rules/gait { Gait }
+import ../rules/gait { Foot, Gait }
 
 test "every build can be drawn in every gait" (animal: Animal, gait: Gait, tick: Tick) {
   for layer in draw(Run(animal, gait), tick) {

@@ -16,7 +16,7 @@ pub type Tick = Int where 0 <= it < ticks_per_stride
 // such a sweep, with the body at the top of its bounce, the leg is all but straight.
 const sweep_percent = 75
 
-pub fn is_within_reach(stride: Int, stance: Stance, legs: Length) -> Bool {
+spec fn is_within_reach(stride: Int, stance: Stance, legs: Length) -> Bool {
   stride * stance <= legs * sweep_percent
 }
 
