@@ -33,7 +33,6 @@
 
 @media print {
   html, body { background: white }
-  main { max-width: none; margin: 0; padding: 0 }
   main > :not(.print-panel, .definitions), .print-panel > .panel, .sheets [role="tablist"] { display: none }
   .sheets [role="tabpanel"] { display: block; margin: 0; padding: 0 }
   .printout + .printout { margin: 0; break-before: page }

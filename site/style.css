@@ -6,7 +6,9 @@
 
 :root { --font-heading: "Iowan Old Style", "Palatino Linotype", Palatino, Georgia, "Liberation Serif", serif }
 
-main { max-width: 88rem; margin-inline: auto; padding: 1rem 1.5rem 4rem; counter-reset: step }
+@media screen {
+  main { max-width: 88rem; margin-inline: auto; padding: 1rem 1.5rem 4rem; counter-reset: step }
+}
 
 .masthead { display: flex; flex-wrap: wrap; align-items: baseline; gap: 0.25rem 1rem; margin-bottom: 0.75rem }
 .masthead > * { margin: 0 }

@@ -14,6 +14,9 @@ test "a printout has only the sheets, at their true size, even from a phone" {
     and not tab.is_visible(css("h2"))
   boxes = tab.bounding_boxes(css(".paper"))
   expect boxes.size == 5
+
+  // Any space around the sheets would spill onto a sixth page.
+  expect tab.bounding_box(css("html")).height.is_near(5.0 * 186.0 * pixels_per_mm, 1.0)
   for box in boxes {
     expect box.width.is_near(255.0 * pixels_per_mm, 0.1)
       and box.height.is_near(186.0 * pixels_per_mm, 0.1)
