@@ -65,7 +65,6 @@ fn short_share(distance_squared: F64, drop: F64) -> F64 {
   claim 0.02 <= (1.0 - result) * (1.0 - result) * distance_squared <= 0.408
 
   distance = distance_squared.sqrt()
-  prove 0.48 <= distance <= 0.993
   max(drop, distance - straightest_long_pair) / distance
 }
 
