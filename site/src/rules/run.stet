@@ -78,4 +78,13 @@ pub fn Run.print_under(self, foot: Foot, tick: Tick) -> Int {
   @footprint(foot, if tick < @gait.landing(foot) * ticks_per_percent { -1 } else { 0 })
 }
 
+// While a foot is down, it goes back by just as much as the ground at every tick, even as the loop
+// of drawings starts over.
+pub proof fn feet_never_skid(run: Run, foot: Foot, tick: Tick, next: Tick) {
+  require next == (tick + 1) % ticks_per_stride
+  require run.is_planted(foot, tick) and run.is_planted(foot, next)
+  claim (run.lead(foot, tick) - run.lead(foot, next)) * ticks_per_stride
+    == run.stride * micrometers_per_cm
+}
+
 pub fn centimeters(micrometers: Int) -> F64 { F64(micrometers) / F64(micrometers_per_cm) }

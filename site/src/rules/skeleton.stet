@@ -12,7 +12,7 @@ pub fn Spine.root_of(self, foot: Foot) -> Point {
   if foot.is_fore { @shoulders } else { @hips }
 }
 
-pub fn in_legs(run: Run, micrometers: Int) -> F64 {
+fn in_legs(run: Run, micrometers: Int) -> F64 {
   F64(micrometers) / F64(run.animal.legs * micrometers_per_cm)
 }
 
@@ -39,7 +39,7 @@ fn tilted_spine(back: F64, hips: F64, shoulders: F64) -> Spine {
   Spine { hips: Point(-half, hips), shoulders: Point(half, shoulders) }
 }
 
-pub fn back_length(run: Run) -> F64 {
+fn back_length(run: Run) -> F64 {
   claim 0.437 <= result <= 2.29
 
   F64(run.animal.back) / F64(run.animal.legs)
@@ -129,5 +129,7 @@ pub fn leg_at(run: Run, foot: Foot, tick: Tick) -> Leg {
     brought_within_reach(root, swinging_foot(run, foot, tick))
   }
 
-  bend(root, place, if foot.is_fore { 0.17 } else { 0.235 }, foot.is_fore)
+  // A foreleg stands straight, and a hind leg keeps a bend at the hock.
+  drop = if foot.is_fore { 0.17 } else { 0.235 }
+  bend(root, place, drop, foot.is_fore)
 }
