@@ -41,7 +41,7 @@ view Track(run: Run) {
   live hoof = if run.animal.species == :horse { whole_hoof } else { cloven_hoof }
 
   <rect class="sky" x="-6" y="-23" width={width + 12.0} height="46" rx="2"/>
-  <path class="cut" d="M 0 -24 v -3 h {@stride} v 3"/>
+  <path class="cut bracket" d="M 0 -24 v -3 h {@stride} v 3"/>
   <text class="stride" y="-29">
     "One stride is {run.stride} cm"
     if run.is_shortened() { ", shortened from {run.gait.wanted_stride} cm" }

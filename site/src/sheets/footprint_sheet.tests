@@ -1,5 +1,5 @@
 import test_tabs { BrowserTab, css, role }
-import ../helpers { number, open_paused }
+import ../helpers { number, numbers, open_paused }
 
 with test_tabs
 
@@ -33,6 +33,8 @@ test "the chart shows the stride that's taken, and not the one that was asked fo
   expect tab.texts(css(".shown .note")) == ["A walk, with a foot always on the ground."]
   expect prints(tab, :left_hind) == [0, 140, 280]
   expect prints(tab, :right_fore) == [60, 200]
+  second_print = number(tab, ".track.foot-left_hind path:nth-of-type(2)", "transform")
+  expect numbers(tab, ".bracket", "d")[3] == second_print
 }
 
 test "each drawing stands over its own moment of the stride" {

@@ -1,5 +1,5 @@
 import test_tabs { css }
-import ../helpers { number, open_paused }
+import ../helpers { number, numbers, open_paused }
 
 with test_tabs
 
@@ -28,4 +28,21 @@ test "a strip for a clockwise drum runs from right to left" {
   tab.type("Slots", "8")
   expect tab.texts(css(".shown .numeral")).join(" ") == "9 8 7 6 5 4 3 2 1"
   expect tab.attribute(css(".strip-a use:first-of-type"), "href") == "#drawing-8"
+}
+
+test "on paper, each drawing fills most of its cell and stays inside it" {
+  tab = open_paused()
+  tab.click(each("Giraffe", "Bison"))
+  piece = tab.bounding_box(css(".strip-a .sky"))
+  cell = piece.width / 3.0
+  for i, box in tab.bounding_boxes(css(".strip-a use")) {
+    left = piece.x + F64(i) * cell
+    expect left <= box.x and box.x + box.width <= left + cell
+    expect piece.y <= box.y and box.y + box.height <= piece.y + piece.height
+    expect box.width > 0.7 * cell and box.height > 0.7 * piece.height
+  }
+}
+
+test "the ruler is as long as it says" {
+  expect numbers(open_paused(), ".shown .ruler", "d")[3] == 50.0
 }

@@ -77,3 +77,12 @@ test "a finger stops the drum, which runs on if the touch is interrupted" {
   tab.cancel_touch()
   expect is_moving(tab)
 }
+
+test "in a clockwise drum, the stride goes from right to left" {
+  tab = open_paused()
+  tab.click("Clockwise")
+  xs = [12, 0, 1].map(
+    drawing => numbers(tab, ".drum use[href='#drawing-{drawing}']", "transform")[4]
+  )
+  expect xs[0] > xs[1] > xs[2]
+}
