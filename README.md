@@ -23,7 +23,7 @@ These are proved for every build, gait and drum that the page accepts, at each o
 - **Bones keep their lengths.** That's the back and the four bones of each leg, to within rounding. The legs stay joined to the back. (`spine_at` and `leg_at`)
 - **Planted feet move with the ground.** A foot that's down is on the ground and on its print, and goes back at the ground's speed, even as the loop starts over. No foot goes below the ground. (`leg_at` and `feet_never_skid`)
 - **A stationary herd has as many drawings as slots, and a traveling one has one more or one fewer.** From one slot to the next, each animal is replaced by the next drawing of its stride: in the same place if the herd stays put, and a little ahead if it advances, for either spin. (`Drum.drawings` and `herd_runs_forward`)
-- **A stride beyond the legs' reach is shortened,** to the longest whole number of centimeters within it, and any other stride is left alone. The reach is the page's own choice: a planted foot may sweep three quarters of its leg's length, which straightens the leg if the body is at the top of its bounce. (`Run.new`)
+- **A stride beyond the legs' reach is shortened,** to the longest whole number of centimeters within it, and any other stride is left alone. The reach is the page's own choice: a planted foot may sweep three quarters of its leg's length, which all but straightens the leg if the body is at the top of its bounce. (`Run.new`)
 - **The parts' sizes fit.** The wall goes once round the drum, and the strip is 1 to 2 mm shorter. Their pieces leave nothing out, stay on their sheets and don't overlap, and no tab covers a slot. (`Measures.new` and pieces.stet)
 
 ## What's only tested
