@@ -25,6 +25,13 @@ pub fn Measures.new(drum: Drum) -> Measures {
   // The strip fits inside the wall, and is 1 to 2 mm shorter.
   claim 1 * mm <= wall - result.cell_width * drum.drawings() <= 2 * mm
 
+  // The wall closes round the base, whose edge is 1 to 2 mm shorter too.
+  spec base_edge = result.base_diameter * 3_141_593 / 1_000_000
+  claim 1 * mm <= wall - base_edge <= 2 * mm
+
+  // A strip that stands on the base reaches up to the slots, and covers none of them.
+  claim 0 < result.strip_height == result.wall_height() - rim_height - slot_height
+
   circumference = drum.diameter * 31_416 / 10
   Measures {
     panel_width: circumference / drum.slots,

@@ -32,6 +32,18 @@ pub fn Piece.count(self, total: Size) -> Int { @end(total) - @start(total) }
 pub proof fn pieces_join_up(total: Size) {
   claim Piece.a.start(total) == 0 and Piece.c.end(total) == total
   claim Piece.a.end(total) == Piece.b.start(total) and Piece.b.end(total) == Piece.c.start(total)
+  claim Piece.a.count(total) + Piece.b.count(total) + Piece.c.count(total) == total
+
+  // Gluing each piece to the next makes a ring that's in order.
+  claim every piece: Piece {
+    total == 0 or piece.next().start(total) == piece.end(total) % total
+  }
+}
+
+// On their sides, Letter is the narrower at 279.4 mm, and A4 the lower at 210 mm.
+pub proof fn sheets_fit_the_paper() {
+  spec margins = 2 * 10 * mm
+  claim sheet_width + margins <= 279_400 and sheet_height + margins <= 210 * mm
 }
 
 spec fn is_on_sheet(top: Int, width: Int, height: Int) -> Bool {
