@@ -1,6 +1,6 @@
 // The strip's drawings. Each is defined once, and then used by the previews and the printed sheets
 // alike. A drawing's origin is the middle of the bottom of its cell.
-import ../art/strip { Strip, earth_height, tick_of }
+import ../art/strip { Strip, distant_figure, earth_height, tick_of }
 import ./beast { Beast }
 import ./landmarks { Landmarks }
 
@@ -19,13 +19,10 @@ view Drawing(strip: Strip, drawing: Int) {
   live centered = "translate({-strip.extent.middle()} 0)"
   live half_cell = strip.cell_width / strip.scale / 2.0
 
-  // The distant animal is a third of a stride ahead, so that the herd isn't in step.
-  live distant = (drawing + strip.figures.size / 3) % strip.figures.size
-
   <g id="drawing-{drawing}">
     <use
       class="distant"
-      href="#figure-{@distant}"
+      href="#figure-{distant_figure(strip.drum, drawing)}"
       transform="translate({-0.24 * strip.cell_width} {-strip.horizon()}) scale({strip.distant_scale()}) {@centered}"
     />
     <g class="near" transform="translate(0 {-earth_height}) scale({strip.scale}) {@centered}">
