@@ -33,6 +33,11 @@ pub data Body {
 }
 
 pub fn Body.new(run: Run, tick: Tick) -> Body {
+  claim result.animal == run.animal
+  claim every foot: Foot {
+    identical(result.leg(foot), skeleton.leg_in_cm(run, foot, tick))
+  }
+
   animal = run.animal
   trunk = trunk_frame(animal, skeleton.spine_at(run, tick))
   haste = (F64(64 - run.gait.stance) / 40.0).clamp(0.0, 1.0)
@@ -43,7 +48,7 @@ pub fn Body.new(run: Run, tick: Tick) -> Body {
   poll = neck_base + heading(neck_degrees - 12.0 * haste + pitch) * F64(animal.neck + 8)
   head = Frame(poll, heading(head_degrees + 10.0 * haste + pitch / 2.0) * head_length)
 
-  legs = Foot.all.map(foot => scaled(skeleton.leg_at(run, foot, tick), F64(animal.legs)))
+  legs = Foot.all.map(foot => skeleton.leg_in_cm(run, foot, tick))
   Body {
     animal,
     trunk,
@@ -61,16 +66,6 @@ fn trunk_frame(animal: Animal, spine: skeleton.Spine) -> Frame {
   up = along.unit().across()
   half_depth = 8.0 + 0.08 * legs + 0.13 * F64(animal.bulk)
   Frame { origin: spine.hips * legs - up * (0.09 * legs), along, up: up * half_depth }
-}
-
-fn scaled(leg: Leg, length: F64) -> Leg {
-  Leg {
-    root: leg.root * length,
-    upper: leg.upper * length,
-    middle: leg.middle * length,
-    lower: leg.lower * length,
-    foot: leg.foot * length,
-  }
 }
 
 pub fn Body.leg(self, foot: Foot) -> Leg { @legs[Int(foot)] }

@@ -4,7 +4,7 @@
 // A leg is two pairs of equal bones. The short pair lies inside the body, as a shoulder blade and
 // an upper arm do, or a pelvis and a thigh. It takes up the slack, so that the long pair can stand
 // nearly straight.
-import ./point { Point, are_apart, is_within }
+import ./point { Point, are_apart, are_cm_apart, is_within, scaling_keeps_lengths }
 
 const short_bone = 0.18
 const long_bone = 0.32
@@ -21,6 +21,22 @@ pub spec fn has_true_bones(leg: Leg) -> Bool {
     and are_apart(leg.upper, leg.middle, short_bone)
     and are_apart(leg.middle, leg.lower, long_bone)
     and are_apart(leg.lower, leg.foot, long_bone)
+}
+
+// The same in centimeters. The four bones add up to the length of the straight leg.
+pub spec fn has_bones_for(leg: Leg, length: F64) -> Bool {
+  are_cm_apart(leg.root, leg.upper, 0.18 * length)
+    and are_cm_apart(leg.upper, leg.middle, 0.18 * length)
+    and are_cm_apart(leg.middle, leg.lower, 0.32 * length)
+    and are_cm_apart(leg.lower, leg.foot, 0.32 * length)
+}
+
+pub spec fn lies_within(leg: Leg, limit: F64) -> Bool {
+  is_within(leg.root, limit)
+    and is_within(leg.upper, limit)
+    and is_within(leg.middle, limit)
+    and is_within(leg.lower, limit)
+    and is_within(leg.foot, limit)
 }
 
 pub spec fn can_reach(root: Point, foot: Point) -> Bool { 0.24 <= (foot - root).square() <= 0.985 }
@@ -74,9 +90,29 @@ pub fn bend(root: Point, foot: Point, drop: F64, is_fore: Bool) -> Leg {
   proved require can_reach(root, foot)
   claim identical(result.root, root) and identical(result.foot, foot)
   claim has_true_bones(result)
+  claim lies_within(result, 4.0)
 
   middle = beside(root, foot, short_share((foot - root).square(), drop), 0.0)
   upper = joint(root, middle, short_bone, is_fore)
   lower = joint(middle, foot, long_bone, is_fore)
   Leg { root, upper, middle, lower, foot }
+}
+
+// The leg in centimeters, for an animal whose straight legs have this length.
+pub fn Leg.scaled(self, length: F64) -> Leg {
+  proved require has_true_bones(self), lies_within(self, 4.0), 1.0 <= length <= 160.0
+  claim has_bones_for(result, length) and lies_within(result, 700.0)
+  claim identical(result.root, @root * length) and identical(result.foot, @foot * length)
+
+  proof scaling_keeps_lengths(@root, @upper, short_bone, length)
+  proof scaling_keeps_lengths(@upper, @middle, short_bone, length)
+  proof scaling_keeps_lengths(@middle, @lower, long_bone, length)
+  proof scaling_keeps_lengths(@lower, @foot, long_bone, length)
+  Leg {
+    root: @root * length,
+    upper: @upper * length,
+    middle: @middle * length,
+    lower: @lower * length,
+    foot: @foot * length,
+  }
 }

@@ -15,9 +15,21 @@ pub spec fn are_apart(a: Point, b: Point, length: F64) -> Bool {
   ((b - a).square() - length * length).abs() <= 1e-9
 }
 
+// The same for points that are in centimeters, whose errors have grown with them. Over 2 cm or
+// more, this allows less than a micrometer.
+pub spec fn are_cm_apart(a: Point, b: Point, length: F64) -> Bool {
+  ((b - a).square() - length * length).abs() <= 1e-4
+}
+
 // Rounding errors only have a bound if the numbers do.
 pub spec fn is_within(point: Point, limit: F64) -> Bool {
   point.x.abs() <= limit and point.y.abs() <= limit
+}
+
+pub proof fn scaling_keeps_lengths(a: Point, b: Point, length: F64, scale: F64) {
+  require is_within(a, 4.0), is_within(b, 4.0), 0.0 <= length <= 3.0, 1.0 <= scale <= 160.0
+  require are_apart(a, b, length)
+  claim are_cm_apart(a * scale, b * scale, length * scale)
 }
 
 pub fn Point.unit(self) -> Point { self / @length() }

@@ -2,9 +2,9 @@
 // origin is on the ground under the middle of the back.
 import ./bounce { limited }
 import ./gait { Foot }
-import ./leg { Leg, bend, can_reach, has_true_bones }
-import ./point { Point, are_apart, is_within }
-import ./run { Run, Tick, micrometers_per_cm, ticks_per_stride }
+import ./leg { Leg, bend, can_reach, has_bones_for, has_true_bones, lies_within }
+import ./point { Point, are_apart, are_cm_apart, scaling_keeps_lengths, is_within }
+import ./run { Run, Tick, centimeters, micrometers_per_cm, ticks_per_stride }
 
 pub data Spine { hips: Point, shoulders: Point }
 
@@ -34,6 +34,7 @@ fn tilted_spine(back: F64, hips: F64, shoulders: F64) -> Spine {
   proved require 0.437 <= back <= 2.29, 0.809 <= hips <= 0.911, 0.809 <= shoulders <= 0.911
   claim are_apart(result.hips, result.shoulders, back)
   claim is_over_home(result.hips, -back / 2.0) and is_over_home(result.shoulders, back / 2.0)
+  claim is_within(result.hips, 4.0) and is_within(result.shoulders, 4.0)
 
   half = level_length(back / 2.0, (shoulders - hips) / 2.0)
   Spine { hips: Point(-half, hips), shoulders: Point(half, shoulders) }
@@ -52,6 +53,7 @@ spec fn home_of(run: Run, foot: Foot) -> F64 {
 pub fn spine_at(run: Run, tick: Tick) -> Spine {
   claim are_apart(result.hips, result.shoulders, back_length(run))
   claim every foot: Foot { is_over_home(result.root_of(foot), home_of(run, foot)) }
+  claim is_within(result.hips, 4.0) and is_within(result.shoulders, 4.0)
 
   hips = bounce.height(run, :left_hind, :right_hind, tick)
   shoulders = bounce.height(run, :left_fore, :right_fore, tick)
@@ -106,7 +108,7 @@ fn brought_within_reach(root: Point, wanted: Point) -> Point {
 }
 
 pub fn leg_at(run: Run, foot: Foot, tick: Tick) -> Leg {
-  claim has_true_bones(result)
+  claim has_true_bones(result) and lies_within(result, 4.0)
   claim identical(result.root, spine_at(run, tick).root_of(foot))
 
   // A planted foot is on its print, which moves back with the ground.
@@ -132,4 +134,35 @@ pub fn leg_at(run: Run, foot: Foot, tick: Tick) -> Leg {
   // A foreleg stands straight, and a hind leg keeps a bend at the hock.
   drop = if foot.is_fore { 0.17 } else { 0.235 }
   bend(root, place, drop, foot.is_fore)
+}
+
+proof fn legs_convert_back(run: Run, micrometers: Int) {
+  require micrometers.abs() <= 20_000_000
+  claim (in_legs(run, micrometers) * F64(run.animal.legs) - centimeters(micrometers)).abs() <= 1e-9
+}
+
+// A leg as it's drawn. These claims are in the units of the sliders and the ground, so that they
+// don't share `in_legs` with the code.
+pub fn leg_in_cm(run: Run, foot: Foot, tick: Tick) -> Leg {
+  claim has_bones_for(result, F64(run.animal.legs)) and lies_within(result, 700.0)
+  claim identical(result.root, spine_at(run, tick).root_of(foot) * F64(run.animal.legs))
+  claim result.foot.y >= 0.0
+  claim if run.is_planted(foot, tick) {
+    result.foot.y == 0.0
+      and (result.foot.x - centimeters(run.print_under(foot, tick) - run.traveled(tick))).abs()
+        <= 1e-9
+  }
+
+  proof legs_convert_back(run, run.print_under(foot, tick) - run.traveled(tick))
+  leg_at(run, foot, tick).scaled(F64(run.animal.legs))
+}
+
+pub proof fn back_keeps_its_length(run: Run, tick: Tick) {
+  spec spine = spine_at(run, tick)
+  spec legs = F64(run.animal.legs)
+  spec drawn = back_length(run) * legs
+  claim are_cm_apart(spine.hips * legs, spine.shoulders * legs, drawn)
+  claim (drawn - F64(run.animal.back)).abs() <= 1e-9
+
+  scaling_keeps_lengths(spine.hips, spine.shoulders, back_length(run), legs)
 }
