@@ -2,7 +2,7 @@
 import math { tau }
 import ../rules/animal { Animal, Species }
 import ../rules/gait { Foot }
-import ../rules/leg { Leg }
+import ../rules/leg { Leg, long_bone }
 import ../rules/point { Point, heading }
 import ../rules/run { Run, Tick, ticks_per_stride }
 import ../rules/skeleton
@@ -60,18 +60,19 @@ pub fn Body.new(run: Run, tick: Tick) -> Body {
   }
 }
 
+fn half_depth(animal: Animal) -> F64 { 8.0 + 0.08 * F64(animal.legs) + 0.13 * F64(animal.bulk) }
+
 fn trunk_frame(animal: Animal, spine: skeleton.Spine) -> Frame {
   legs = F64(animal.legs)
   along = (spine.shoulders - spine.hips) * legs
   up = along.unit().across()
-  half_depth = 8.0 + 0.08 * legs + 0.13 * F64(animal.bulk)
-  Frame { origin: spine.hips * legs - up * (0.09 * legs), along, up: up * half_depth }
+  Frame { origin: spine.hips * legs - up * (0.09 * legs), along, up: up * half_depth(animal) }
 }
 
 pub fn Body.leg(self, foot: Foot) -> Leg { @legs[Int(foot)] }
 
 // Half the depth of the trunk, which sets how thick everything else is.
-pub fn Body.girth(self) -> F64 { @trunk.up.length() }
+pub fn Body.girth(self) -> F64 { half_depth(@animal) }
 
 // The height of the withers, in the trunk's frame.
 pub fn Body.withers(self) -> F64 { 1.0 + 0.011 * F64(@animal.hump) }
@@ -147,24 +148,51 @@ fn hoof_up(leg: Leg) -> Point {
   heading(standing + (along_leg - 20.0 - standing) * min(leg.foot.y / 16.0, 1.0))
 }
 
-fn Body.shin(self) -> F64 { 0.3 + 0.115 * @girth() }
+fn Body.shin(self) -> F64 {
+  claim 1.8 <= result <= 4.2
+
+  0.3 + 0.115 * @girth()
+}
+
+// A length of leg, with the radius of each end.
+data Segment { from: Point, from_radius: F64, to: Point, to_radius: F64 }
+
+fn Segment.new(from: Point, from_radius: F64, to: Point, to_radius: F64) -> Segment {
+  Segment { from, from_radius, to, to_radius }
+}
+
+// How far up the lowest bone the fetlock is, as a share of it. It's on the bone, or else the shin
+// would stretch as the leg leans over a flat hoof.
+fn Body.fetlock_share(self) -> F64 {
+  claim 0.1 <= result <= 0.7
+
+  3.4 * @shin() / (long_bone * F64(@animal.legs))
+}
+
+// The parts of a leg that hang below the trunk, from the top down.
+fn Body.segments(self, foot: Foot, thigh: F64) -> List<Segment> {
+  (leg, shin) = (@leg(foot), @shin())
+  fetlock = leg.foot.toward(leg.lower, @fetlock_share())
+  [
+    Segment(leg.middle, thigh, leg.middle.toward(leg.lower, 0.7), shin * 1.25),
+    Segment(leg.middle, shin, leg.lower, shin * 1.25),
+    Segment(leg.lower, shin, fetlock, shin * 0.8),
+    Segment(fetlock, shin * 1.05, leg.foot.toward(fetlock, 0.4), shin * 0.9),
+  ]
+}
 
 pub fn Body.limb(self, foot: Foot) -> List<Outline> {
-  (leg, girth, shin) = (@leg(foot), @girth(), @shin())
   (top, thigh) = if foot.is_fore {
-    (0.55 * girth, 0.29 * girth)
+    (0.55 * @girth(), 0.29 * @girth())
   } else {
-    (0.8 * girth, 0.42 * girth)
+    (0.8 * @girth(), 0.42 * @girth())
   }
 
-  fetlock = leg.foot + hoof_up(leg) * (shin * 3.4)
-  [
-    capsule(@trunk.at(if foot.is_fore { 1.0 } else { 0.02 }, 0.1), top, leg.middle, thigh),
-    capsule(leg.middle, thigh, leg.middle.toward(leg.lower, 0.7), shin * 1.25),
-    capsule(leg.middle, shin, leg.lower, shin * 1.25),
-    capsule(leg.lower, shin, fetlock, shin * 0.8),
-    capsule(fetlock, shin * 1.05, leg.foot.toward(fetlock, 0.4), shin * 0.9),
-  ]
+  // This muscle covers both of the short bones, so it stretches as they open.
+  haunch =
+    capsule(@trunk.at(if foot.is_fore { 1.0 } else { 0.02 }, 0.1), top, @leg(foot).middle, thigh)
+  [haunch] + @segments(foot, thigh)
+    .map(part => capsule(part.from, part.from_radius, part.to, part.to_radius))
 }
 
 pub fn Body.hoof(self, foot: Foot) -> Outline {

@@ -7,7 +7,7 @@
 import ./point { Point, are_apart, are_cm_apart, is_within, scaling_keeps_lengths }
 
 const short_bone = 0.18
-const long_bone = 0.32
+pub const long_bone = 0.32
 const straightest_long_pair = 0.638
 
 // In a foreleg, `upper` is the shoulder, `middle` the elbow and `lower` the knee. In a hind leg
