@@ -2,8 +2,8 @@
 import math { tau }
 import ../rules/animal { Animal, Species }
 import ../rules/gait { Foot }
-import ../rules/leg { Leg, long_bone }
-import ../rules/point { Point, heading }
+import ../rules/leg { Leg, has_bones_for, lies_within, long_bone }
+import ../rules/point { Point, are_cm_apart, divides_in_shares, heading }
 import ../rules/run { Run, Tick, ticks_per_stride }
 import ../rules/skeleton
 import ./outline { Frame, Outline, capsule, curve, dot, ribbon }
@@ -20,17 +20,21 @@ table carriage(species: Species) -> (F64, F64, F64) {
 
 // An animal at one moment. In `trunk`, x runs from the hips at 0 to the shoulders at 1, and y from
 // the belly at -1 to the top of the back at 1. In `head`, the muzzle is at x = 1.
-pub data Body {
-  animal: Animal,
-  trunk: Frame,
+pub type Body {
+  pub readonly animal: Animal,
+  pub readonly trunk: Frame,
   neck_base: Point,
-  head: Frame,
+  pub readonly head: Frame,
   legs: List<Leg>,
   // This goes from 0 in a walk to 1 in a gallop.
-  haste: F64,
+  pub readonly haste: F64,
   // How far through the stride it is, in radians, for whatever flutters.
-  phase: F64,
+  pub readonly phase: F64,
 }
+  claim @legs.size == 4
+  claim every leg in @legs {
+    has_bones_for(leg, F64(@animal.legs)) and lies_within(leg, 700.0)
+  }
 
 pub fn Body.new(run: Run, tick: Tick) -> Body {
   claim result.animal == run.animal
@@ -148,10 +152,10 @@ fn hoof_up(leg: Leg) -> Point {
   heading(standing + (along_leg - 20.0 - standing) * min(leg.foot.y / 16.0, 1.0))
 }
 
-fn Body.shin(self) -> F64 {
+fn shin_radius(animal: Animal) -> F64 {
   claim 1.8 <= result <= 4.2
 
-  0.3 + 0.115 * @girth()
+  0.3 + 0.115 * half_depth(animal)
 }
 
 // A length of leg, with the radius of each end.
@@ -161,23 +165,41 @@ fn Segment.new(from: Point, from_radius: F64, to: Point, to_radius: F64) -> Segm
   Segment { from, from_radius, to, to_radius }
 }
 
-// How far up the lowest bone the fetlock is, as a share of it. It's on the bone, or else the shin
+// How far down the lowest bone the fetlock is, as a share of it. It's on the bone, or else the shin
 // would stretch as the leg leans over a flat hoof.
-fn Body.fetlock_share(self) -> F64 {
-  claim 0.1 <= result <= 0.7
+fn fetlock_share(animal: Animal) -> F64 {
+  claim 0.3 <= result <= 0.9
 
-  3.4 * @shin() / (long_bone * F64(@animal.legs))
+  1.0 - 3.4 * shin_radius(animal) / (long_bone * F64(animal.legs))
 }
+
+spec fn has_length(part: Segment, length: F64) -> Bool { are_cm_apart(part.from, part.to, length) }
 
 // The parts of a leg that hang below the trunk, from the top down.
 fn Body.segments(self, foot: Foot, thigh: F64) -> List<Segment> {
-  (leg, shin) = (@leg(foot), @shin())
-  fetlock = leg.foot.toward(leg.lower, @fetlock_share())
+  // Each has a length that only the build decides.
+  spec bone = 0.32 * F64(@animal.legs)
+  spec pastern = (1.0 - fetlock_share(@animal)) * bone
+  claim result.size == 4
+  claim has_length(result[0], 0.7 * bone) and has_length(result[1], bone)
+  claim has_length(result[2], fetlock_share(@animal) * bone)
+  claim has_length(result[3], 0.6 * pastern)
+
+  // They hang from this foot's own elbow or stifle, and each joins the one above.
+  claim identical(result[0].from, @leg(foot).middle)
+    and identical(result[1].from, @leg(foot).middle)
+  claim identical(result[2].from, result[1].to) and identical(result[3].from, result[2].to)
+
+  (leg, shin) = (@leg(foot), shin_radius(@animal))
+  fetlock = leg.lower.toward(leg.foot, fetlock_share(@animal))
+  proof divides_in_shares(leg.middle, leg.lower, bone, 0.7)
+  proof divides_in_shares(leg.lower, leg.foot, bone, fetlock_share(@animal))
+  proof divides_in_shares(fetlock, leg.foot, pastern, 0.6)
   [
     Segment(leg.middle, thigh, leg.middle.toward(leg.lower, 0.7), shin * 1.25),
     Segment(leg.middle, shin, leg.lower, shin * 1.25),
     Segment(leg.lower, shin, fetlock, shin * 0.8),
-    Segment(fetlock, shin * 1.05, leg.foot.toward(fetlock, 0.4), shin * 0.9),
+    Segment(fetlock, shin * 1.05, fetlock.toward(leg.foot, 0.6), shin * 0.9),
   ]
 }
 
@@ -197,6 +219,6 @@ pub fn Body.limb(self, foot: Foot) -> List<Outline> {
 
 pub fn Body.hoof(self, foot: Foot) -> Outline {
   leg = @leg(foot)
-  frame = Frame(leg.foot, -hoof_up(leg).across() * @shin())
+  frame = Frame(leg.foot, -hoof_up(leg).across() * shin_radius(@animal))
   frame.outline([(-1.2, 0.0), (-1.2, 0.0), (1.7, 0.0), (1.7, 0.0), (1.0, 1.9), (-1.1, 1.7)])
 }

@@ -1,4 +1,5 @@
 // A whole animal, as layers of flat color from the back to the front.
+import ../rules/gait { Foot }
 import ../rules/run { Run, Tick }
 import ./body { Body }
 import ./coats
@@ -14,7 +15,43 @@ pub fn Layer.new(ink: Ink, take outlines: List<Outline>) -> Layer { Layer { ink,
 
 pub type Figure = List<Layer>
 
+spec fn holds(layer: Layer, outline: Outline) -> Bool {
+  any drawn in layer.outlines { identical(drawn, outline) }
+}
+
+spec fn shows(figure: [Layer], outline: Outline) -> Bool {
+  any layer in figure { holds(layer, outline) }
+}
+
+// Puts the layers in order, and loses no part of the body.
+fn stacked(
+  take far_side: Figure,
+  take behind: Figure,
+  take flesh: Layer,
+  take markings: Figure,
+  take details: Figure,
+) -> Figure {
+  claim every outline: Outline {
+    if shows(far_side, outline) or holds(flesh, outline) or shows(details, outline) {
+      shows(result, outline)
+    }
+  }
+
+  far_side + behind + [flesh] + markings + details
+}
+
 pub fn draw(run: Run, tick: Tick) -> Figure {
+  // Nothing is left out: it has four whole legs with their hooves, a trunk, a neck and a head.
+  spec posed = Body(run, tick)
+  claim every foot: Foot { shows(result, posed.hoof(foot)) }
+  claim every foot: Foot {
+    every part in posed.limb(foot) { shows(result, part) }
+  }
+
+  claim shows(result, posed.torso())
+    and shows(result, posed.neck())
+    and shows(result, posed.skull())
+
   body = Body(run, tick)
   far_side: Figure = [
     Layer(:shade, body.limb(:left_hind) + body.limb(:left_fore)),
@@ -29,7 +66,14 @@ pub fn draw(run: Run, tick: Tick) -> Figure {
     Layer(:black, [body.hoof(:right_hind), body.hoof(:right_fore), body.eye()]),
   ]
 
-  far_side + coats.behind(body) + [flesh] + coats.markings(body) + details
+  prove holds(far_side[1], body.hoof(:left_hind)) and holds(far_side[1], body.hoof(:left_fore))
+  prove holds(details[1], body.hoof(:right_hind)) and holds(details[1], body.hoof(:right_fore))
+  prove holds(flesh, body.torso()) and holds(flesh, body.neck()) and holds(flesh, body.skull())
+  prove every part in body.limb(:left_hind) { holds(far_side[0], part) }
+  prove every part in body.limb(:left_fore) { holds(far_side[0], part) }
+  prove every part in body.limb(:right_hind) { holds(flesh, part) }
+  prove every part in body.limb(:right_fore) { holds(flesh, part) }
+  stacked(far_side, coats.behind(body), flesh, coats.markings(body), details)
 }
 
 // The room that some figures take up, above the ground.

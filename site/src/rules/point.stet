@@ -36,6 +36,17 @@ pub fn Point.unit(self) -> Point { self / @length() }
 pub fn Point.degrees(self) -> F64 { @y.atan2(@x).to_degrees() }
 pub fn Point.toward(self, other: Point, share: F64) -> Point { self + (other - self) * share }
 
+pub proof fn divides_in_shares(a: Point, b: Point, length: F64, share: F64) {
+  require is_within(a, 2000.0), is_within(b, 2000.0), 0.0 <= length <= 60.0, 0.1 <= share <= 0.9
+  require are_cm_apart(a, b, length)
+  claim are_cm_apart(a, a.toward(b, share), share * length)
+  claim are_cm_apart(a.toward(b, share), b, (1.0 - share) * length)
+  claim if is_within(a, 700.0) and is_within(b, 700.0) { is_within(a.toward(b, share), 2000.0) }
+
+  rest = 1.0 - share
+  prove ((b - a.toward(b, share)).square() - rest * rest * (b - a).square()).abs() <= 1e-6
+}
+
 pub fn heading(degrees: F64) -> Point {
   Point(degrees.to_radians().cos(), degrees.to_radians().sin())
 }
