@@ -1,5 +1,6 @@
-import test_tabs { css }
+import test_tabs { BoundingBox, css }
 import ../helpers { open_paused }
+import ../tracing { Shape, joined, of_class, shapes_in }
 
 with test_tabs
 
@@ -20,5 +21,46 @@ test "a printout has only the sheets, at their true size, even from a phone" {
   for box in boxes {
     expect box.width.is_near(255.0 * pixels_per_mm, 0.1)
       and box.height.is_near(186.0 * pixels_per_mm, 0.1)
+  }
+}
+
+// Whether a shape, which is in millimeters from the corner of `frame`, has a box's four edges.
+fn is_traced_by(shape: Shape, box: BoundingBox, frame: BoundingBox, tolerance: F64) -> Bool {
+  (left, top) = (box.x - frame.x, box.y - frame.y)
+  edges = [
+    (left, shape.left()),
+    (top, shape.top()),
+    (left + box.width, shape.right()),
+    (top + box.height, shape.bottom()),
+  ]
+  edges.all(((pixels, mm)) => (pixels / pixels_per_mm).is_near(mm, tolerance))
+}
+
+// The tests that trace the sheets don't read the style sheets, which could move or hide a part.
+test "the browser prints each part where a tracing of its sheet has it" {
+  set_time_limit(120s)
+  (sheet, class) = each(("strip", "earth"), ("wall", "hole"), ("base", "base"))
+  tab = open_paused()
+  tab.set_printing(true)
+  paper = tab.bounding_box(css(".printout-{sheet} .paper"))
+  traced = of_class(shapes_in(tab, ".printout-{sheet} .paper"), class)
+  boxes = tab.bounding_boxes(css(".printout-{sheet} .{class}"))
+  expect boxes.size == traced.size
+  for i, box in boxes { expect is_traced_by(traced[i], box, paper, 0.11) }
+}
+
+test "the browser prints each drawing where a tracing has it" {
+  set_time_limit(120s)
+  tab = open_paused()
+  tab.set_printing(true)
+  piece = tab.bounding_box(css(".strip-a .sky"))
+  for i, box in tab.bounding_boxes(css(".strip-a use")) {
+    // A curve falls a little short of the points that steer it.
+    expect is_traced_by(
+      joined(shapes_in(tab, ".strip-a use:nth-of-type({i + 1})")),
+      box,
+      piece,
+      0.3,
+    )
   }
 }
