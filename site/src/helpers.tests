@@ -1,11 +1,14 @@
 // What the page tests share.
 import test_tabs { BrowserTab, css, open_tab }
+import ./rules/design { Design }
 
 pub fn open_paused(address: Str = "/") -> BrowserTab {
   tab = open_tab(address)
   tab.click("Pause")
   tab
 }
+
+pub fn open_design(design: Design) -> BrowserTab { open_paused("/?herd={design.code()}") }
 
 // The numbers in an attribute, such as a transform or a path.
 pub fn numbers(tab: BrowserTab, selector: Str, name: Str) -> List<F64> {

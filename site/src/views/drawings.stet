@@ -31,6 +31,7 @@ view Drawing(strip: Strip, drawing: Int) {
         tick={tick_of(strip.drum, drawing)}
         left={strip.extent.middle() - @half_cell}
         right={strip.extent.middle() + @half_cell}
+        depth={earth_height / strip.scale}
       />
       <use href="#figure-{drawing}"/>
     </g>

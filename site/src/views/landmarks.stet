@@ -12,9 +12,16 @@ table shape(kind: Landmark) -> Str {
 // A landmark shrinks away over this distance from an edge, so that it doesn't blink out.
 const fringe = 20.0
 
-pub view Landmarks(run: Run, tick: Tick, left: F64, right: F64) {
+// At full size, the pebbles need this much earth to lie in.
+const full_depth = 15.0
+
+// `depth` is how much earth the picture has.
+pub view Landmarks(run: Run, tick: Tick, left: F64, right: F64, depth: F64 = full_depth) {
   for i, (kind, x) in ground.landmarks(run, tick, left, right) key i {
-    size = min(min(x - left, right - x) / fringe, 1.0)
+    size = min(min(x - left, right - x) / fringe, min(depth / full_depth, 1.0))
+
+    // Rounding could carry a speck over the edge.
+    if size < 0.02 { continue }
     <path
       class="landmark-{kind.name}"
       d={shape(kind)}
