@@ -20,6 +20,8 @@ pub fn Shape.bottom(self) -> F64 { @points.map(point => point.y).max() else pani
 pub fn Shape.width(self) -> F64 { @right() - @left() }
 pub fn Shape.height(self) -> F64 { @bottom() - @top() }
 
+pub fn Shape.middle(self) -> Point { Point(@left() + @right(), @top() + @bottom()) / 2.0 }
+
 pub fn Shape.moved(self, step: Point) -> Shape {
   Shape { ..self, points: @points.map(point => point + step), origin: @origin + step }
 }
@@ -147,7 +149,8 @@ fn Tracer.shapes(edit self, element: Str) -> List<Shape> {
   shapes
 }
 
-// All that an element draws, from the back to the front, in its parent's units.
+// All that an element draws, from the back to the front, in its parent's units. A label has no text
+// while it's hidden.
 pub fn shapes_in(tab: BrowserTab, element: Str) -> List<Shape> {
   var tracer = Tracer { tab }
   tracer.shapes(element)

@@ -1,5 +1,9 @@
 import test_tabs { BrowserTab, css, role }
-import ../helpers { number, numbers, open_paused }
+import ../helpers { number, numbers, open_design, open_paused }
+import ../rules/design { Design }
+import ../rules/drum { Drum, Spin }
+import ../rules/gait { Gait }
+import ../tracing { of_class, shapes_in }
 
 with test_tabs
 
@@ -42,4 +46,46 @@ test "each drawing stands over its own moment of the stride" {
   tab.type("Slots", "11")
   expect number(tab, ".printout-footprints use[href='#figure-5']", "transform") == 111.0
   expect number(tab, ".timing.foot-right_fore .stance", "x") == 52.0
+}
+
+// The left hind foot isn't the first to land, and two feet are still down as the stride ends.
+const limp = Gait {
+  left_hind: 83,
+  left_fore: 14,
+  right_hind: 46,
+  right_fore: 95,
+  stance: 31,
+  wanted_stride: 200,
+}
+
+test "the prints are measured from the left hind foot's, whenever that lands" {
+  tab = open_design(Design { gait: limp })
+  tab.click(role(:tab, "Footprints"))
+  expect prints(tab, :left_hind) == [0, 200, 400]
+  expect prints(tab, :right_hind) == [126, 326]
+  expect prints(tab, :left_fore) == [157, 357]
+  expect prints(tab, :right_fore) == [119, 319]
+}
+
+test "a drawing's line crosses the bars of just the feet that it has on the ground" {
+  set_time_limit(120s)
+  (spin, count) = each((Spin.clockwise, 10), (Spin.counterclockwise, 8))
+  tab = open_design(Design { gait: limp, drum: Drum { slots: 9, spin } })
+  tab.click(role(:tab, "Footprints"))
+  sheet = shapes_in(tab, ".printout-footprints .paper")
+
+  // Each figure has four hooves and an eye.
+  black = of_class(sheet, "ink-black")
+  expect black.size == 5 * count
+  for drawing in 0..count {
+    x = black[5 * drawing].origin.x
+    expect sheet.any(label => label.text == "{drawing + 1}" and label.left().is_near(x, 1e-6))
+    expect of_class(sheet, "cut").any(line => line.height() > 40.0 and line.left().is_near(x, 1e-6))
+    for i, foot in Foot.all {
+      hoof = black[5 * drawing + i]
+      bars = of_class(of_class(sheet, "stance"), "foot-{foot.name}")
+      expect bars.any(bar => bar.left() <= x < bar.right())
+        == hoof.bottom().is_near(hoof.origin.y, 1e-6)
+    }
+  }
 }
