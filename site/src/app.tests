@@ -14,6 +14,16 @@ test "a design outlasts a reload" {
   expect tab.has_text(css(".count"), "12 drawings for 12 slots.")
 }
 
+test "two tabs keep their own designs, and the latest change is the one that's saved" {
+  (first, second) = (open_paused(), open_paused())
+  first.type("Legs", "77")
+  second.type("Back", "150")
+  expect (first.value("Legs"), first.value("Back")) == ("77", "95")
+  expect (second.value("Legs"), second.value("Back")) == ("120", "150")
+  first.reload()
+  expect (first.value("Legs"), first.value("Back")) == ("120", "150")
+}
+
 test "Undo brings back a build that a species replaced, even if it was clicked twice" {
   tab = open_paused()
   expect tab.is_disabled("Undo")

@@ -1,9 +1,9 @@
 // Cuts out the printed strip, glues it into a ring, spins it, and measures what the slots show. The
 // order of the glimpses and the places of the feet are worked out here from the spec, and not by
 // the code that they check.
-import test_tabs { css }
+import test_tabs { BrowserTab, css }
 import ../art/figure
-import ../helpers { open_design }
+import ../helpers { open_design, open_paused }
 import ../rules/animal { Animal }
 import ../rules/design { Design }
 import ../rules/drum { Drum, Spin, Travel }
@@ -19,8 +19,7 @@ with test_tabs
 // One picture of the ring, in millimeters from the middle of its bottom edge.
 data Cell { shapes: List<Shape>, numeral: Text, width: F64, height: F64, ground: F64, horizon: F64 }
 
-fn cut_out(design: Design) -> List<Cell> {
-  tab = open_design(design)
+fn cut_out(tab: BrowserTab) -> List<Cell> {
   sheet = shapes_in(tab, ".printout-strip .paper")
   var cells = List<Cell>()
   for name in ["strip-a", "strip-b", "strip-c"] {
@@ -170,8 +169,10 @@ fn expect_nothing_cut_off(film: [Cell]) {
   }
 }
 
-fn expect_a_running_herd(design: Design) {
-  film = watch(cut_out(design), design.drum)
+fn expect_a_running_herd(design: Design) { expect_a_strip_for(design, open_design(design)) }
+
+fn expect_a_strip_for(design: Design, tab: BrowserTab) {
+  film = watch(cut_out(tab), design.drum)
   expect_nothing_cut_off(film)
   expect_ground_to_keep_pace(film, design)
   for runner in Runner.all {
@@ -230,6 +231,22 @@ test "a tuft at the very edge of a cell stays inside it" {
     },
     drum: Drum { slots: 15, diameter: 121, travel: :stays_put, spin: :clockwise },
   })
+}
+
+test "the strip is regrown as the controls change, with nothing left of the one before" {
+  set_time_limit(120s)
+  tab = open_paused()
+  tab.click("Giraffe")
+  tab.click("Clockwise")
+  tab.type("Slots", "8")
+  tab.click("Trot")
+  design = Design {
+    animal: Animal(:giraffe),
+    gait: NamedGait.trot.gait(),
+    drum: Drum { slots: 8, spin: :clockwise },
+  }
+
+  expect_a_strip_for(design, tab)
 }
 
 test "any printed herd runs forward on the ground" (design: Design) {

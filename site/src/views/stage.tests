@@ -1,5 +1,6 @@
 import test_tabs { BrowserTab, open_blank_tab, wait }
 import ../helpers { number, numbers, open_paused }
+import ../tracing { of_class, shapes_in }
 
 with test_tabs
 
@@ -45,6 +46,33 @@ test "the bones that are drawn keep their lengths, and a planted foot stays on i
   }
 
   expect times_planted == 3
+}
+
+test "each hoof that's down stands on its print, and the grass goes by with it" {
+  set_time_limit(120s)
+  tab = open_paused()
+  tab.click("Walk")
+  tab.click("Stays put")
+  tab.type("Slots", "8")
+  var times_planted = 0
+  for step in 1..=8 {
+    tab.click("Step")
+    shapes = shapes_in(tab, ".stage > svg")
+    for i, foot in Foot.all {
+      // The feet land a quarter of a stride apart, and are down for 64% of it.
+      if (step - 2 * i).floor_mod(8) > 5 { continue }
+
+      times_planted += 1
+      (hoof, print) = (of_class(shapes, "ink-black")[i], ".print.latest.foot-{foot.name}")
+      expect hoof.bottom() == of_class(shapes, "earth")[0].top()
+      expect hoof.left() < number(tab, print, "cx") < hoof.right()
+    }
+
+    // Each step covers 15 cm of a stride of 120.
+    expect of_class(shapes, "landmark-tuft").any(tuft => tuft.origin.x == -15.0 * F64(step))
+  }
+
+  expect times_planted == 24
 }
 
 test "the page starts paused for someone who has asked for less motion" {
