@@ -1,10 +1,11 @@
 // Cuts out the printed strip, glues it into a ring, spins it, and measures what the slots show. The
 // order of the glimpses and the places of the feet are worked out here from the spec, and not by
 // the code that they check.
+import random
 import test_tabs { BrowserTab, css }
 import ../art/figure
 import ../helpers { open_design, open_paused }
-import ../rules/animal { Animal }
+import ../rules/animal { Animal, Horns, Species }
 import ../rules/design { Design }
 import ../rules/drum { Drum, Spin, Travel }
 import ../rules/gait { Foot, Gait }
@@ -249,7 +250,38 @@ test "the strip is regrown as the controls change, with nothing left of the one 
   expect_a_strip_for(design, tab)
 }
 
-test "any printed herd runs forward on the ground" (design: Design) {
+fn random_design(seed: Int) -> Design {
+  var rng = random.new(seed)
+  Design {
+    animal: Animal {
+      species: Species.all[seed % 6],
+      legs: 70 + rng.below(91),
+      back: 70 + rng.below(91),
+      neck: 25 + rng.below(116),
+      bulk: rng.below(101),
+      hump: rng.below(101),
+      horns: Horns.all[seed % 5],
+      horn_length: rng.below(101),
+    },
+    gait: Gait {
+      left_hind: rng.below(100),
+      left_fore: rng.below(100),
+      right_hind: rng.below(100),
+      right_fore: rng.below(100),
+      stance: 20 + rng.below(61),
+      wanted_stride: 60 + rng.below(391),
+    },
+    drum: Drum {
+      slots: 8 + seed % 9,
+      diameter: 120 + rng.below(56),
+      travel: Travel.all[seed / 2 % 2],
+      spin: Spin.all[seed % 2],
+    },
+  }
+}
+
+// A strip takes seconds to trace, so this has far fewer designs than a parameter would give it.
+test "a random herd runs forward on the ground, for each count of slots and each spin" {
   set_time_limit(120s)
-  expect_a_running_herd(design)
+  expect_a_running_herd(random_design(each(0..18)))
 }
