@@ -14,8 +14,9 @@ fn rigid_parts(body: Body) -> List<Outline> {
   // An eye is round, and its corners don't turn with the head, so this is its middle.
   eye = body.eye()[0].toward(body.eye()[3], 0.5)
   var parts: List<Outline> = [
-    [body.leg(:left_hind).root, body.leg(:left_fore).root, body.neck_base] + body.torso(),
-    [body.head.origin, eye] + body.skull() + horns,
+    [body.leg(:left_hind).root, body.leg(:left_fore).root, body.neck_frame().origin] + body.torso(),
+    [body.head.origin, eye, body.neck_frame().at(1.0, 0.0)] + body.skull() + horns,
+    body.ear(),
   ]
   for foot in Foot.all {
     (leg, limb) = (body.leg(foot), body.limb(foot))
@@ -63,6 +64,13 @@ test "the neck is as long as its slider says, with 8 cm more inside the trunk" (
 ) {
   for body in poses(Run(animal, gait), start) {
     expect (body.head.origin - body.neck_base).length().is_near(F64(animal.neck + 8), 1e-9)
+  }
+}
+
+test "a tail keeps its length as it swishes" (animal: Animal, gait: Gait, start: Tick) {
+  for body in poses(Run(animal, gait), start) {
+    line = body.tail_line(60.0)
+    for i in 1..=6 { expect (line[i] - line[i - 1]).length().is_near(10.0, 1e-9) }
   }
 }
 

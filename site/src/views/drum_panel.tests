@@ -86,3 +86,11 @@ test "in a clockwise drum, the stride goes from right to left" {
   )
   expect xs[0] > xs[1] > xs[2]
 }
+
+test "the animal across the drum is upright and faces right, for either spin" {
+  (spin, across) = each(("Clockwise", 12), ("Counterclockwise", 0))
+  tab = open_paused()
+  tab.click(spin)
+  expect numbers(tab, ".drum use[href='#drawing-{across}']", "transform")[..4]
+    == [1.0, 0.0, 0.0, 0.8]
+}

@@ -1,5 +1,6 @@
 import test_tabs { BrowserTab, css, open_tab }
 import ../helpers { number, numbers, open_paused }
+import ../tracing { joined, of_class, shapes_in }
 
 with test_tabs
 
@@ -34,5 +35,14 @@ test "from one drawing to the next, a planted hoof moves back just as the grass 
     moved = -30.0 * F64(drawing)
     expect numbers(tab, "#drawing-{drawing} .landmark-tuft", "transform")[0].is_near(moved, 0.02)
     expect (hoof(tab, drawing) - hoof(tab, 0)).is_near(moved, 0.11)
+  }
+}
+
+test "the near animals stand on the ground's line, and the distant ones on the horizon" {
+  set_time_limit(120s)
+  shapes = shapes_in(open_paused(), ".herd svg")
+  for (animals, line) in [("near", "earth"), ("distant", "hills")] {
+    lowest_hoof = joined(of_class(of_class(shapes, animals), "ink-black")).bottom()
+    expect lowest_hoof.is_near(of_class(shapes, line)[0].top(), 1e-9)
   }
 }
