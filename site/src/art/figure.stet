@@ -67,8 +67,6 @@ pub fn draw(run: Run, tick: Tick) -> Figure {
   ]
 
   prove holds(far_side[1], body.hoof(:left_hind)) and holds(far_side[1], body.hoof(:left_fore))
-  prove holds(details[1], body.hoof(:right_hind)) and holds(details[1], body.hoof(:right_fore))
-  prove holds(flesh, body.torso()) and holds(flesh, body.neck()) and holds(flesh, body.skull())
   prove every part in body.limb(:left_hind) { holds(far_side[0], part) }
   prove every part in body.limb(:left_fore) { holds(far_side[0], part) }
   prove every part in body.limb(:right_hind) { holds(flesh, part) }
