@@ -20,22 +20,33 @@ It's written in Stet, whose pages are experimental. It has only been tried in Ch
 
 These are proved for every build, gait and drum that the page accepts, at each of a stride's 10,000 moments.
 
-- **Bones keep their lengths.** That's the back and the four bones of each leg, to within rounding. The legs stay joined to the back. (`spine_at` and `leg_at`)
-- **Planted feet move with the ground.** A foot that's down is on the ground and on its print, and goes back at the ground's speed, even as the loop starts over. No foot goes below the ground. (`leg_at` and `feet_never_skid`)
+- **Bones keep their lengths.** That's the back and the four bones of each leg, which have the lengths that the sliders ask for, to within rounding. The legs stay joined to the back. Below the elbow or stifle, the lines that a leg is drawn around keep their lengths too, and stay joined. (`leg_in_cm`, `back_keeps_its_length`, `Body.new` and `Body.segments`)
+- **Planted feet move with the ground.** A foot that's down is on the ground and on its print, and goes back at the ground's speed, even as the loop starts over. No foot goes below the ground. (`leg_in_cm` and `feet_never_skid`)
+- **A figure leaves nothing out.** It has the outlines that the body gives for each of the four legs and hooves, and for the trunk, neck and head. (`figure.draw`)
 - **A stationary herd has as many drawings as slots, and a traveling one has one more or one fewer.** From one slot to the next, each animal is replaced by the next drawing of its stride: in the same place if the herd stays put, and a little ahead if it advances, for either spin. (`Drum.drawings` and `herd_runs_forward`)
+- **The drawings run forward.** Each of the strip's figures is an even step later in the stride than the one before, and the last leads into the first. So are the figures that are chosen for the distant animal. (`Strip` and `both_animals_run_forward`)
 - **A stride beyond the legs' reach is shortened,** to the longest whole number of centimeters within it, and any other stride is left alone. The reach is the page's own choice: a planted foot may sweep three quarters of its leg's length, which all but straightens the leg if the body is at the top of its bounce. (`Run.new`)
-- **The parts' sizes fit.** The wall goes once round the drum, and the strip is 1 to 2 mm shorter. Their pieces leave nothing out, stay on their sheets and don't overlap, and no tab covers a slot. (`Measures.new` and pieces.stet)
+- **The parts' sizes fit.** The wall goes once round the drum, and the strip and the edge of the base are each 1 to 2 mm shorter. Their pieces leave nothing out, stay on their sheets and don't overlap. Neither a tab nor the strip covers a slot, and a sheet fits both A4 and Letter. (`Measures.new` and pieces.stet)
+
+The proofs stop at joints, sizes and lists of outlines. None says what shape an outline has, or where a view puts it, and none rules out a panic.
 
 ## What's only tested
 
-No proof says what's drawn. These are tested, mostly by reading the page's SVG back:
-
-- The bones, hooves and grass that are drawn follow the skeleton and the ground, and each drawing stays inside its cell.
-- The previews and the sheets have the right drawings, order, spacing and size, and the chart has the prints that the animal leaves.
+- **The flesh,** on generated builds and gaits. The neck and the tail keep their lengths, and the trunk, head, horns, lower legs and hooves keep their shapes. There's no gap from the head to a hoof, and no leg dips into the ground. Flesh that spans a joint is meant to stretch: the muscle at the top of each leg, and the neck's skin. (body.tests)
+- **The printed strip,** on 26 designs. A test traces its SVG, cuts it out, and follows one animal from slot to slot. The near and the distant animal are both whole and run forward. Their planted hooves stand on their own ground's line and go back at its speed, as the grass does, and nothing crosses the edge of a cell. (spun_strip.tests)
+- **The printed drum,** at four sizes. Measured along the lines to cut, the wall, base and strip fit together, with evenly spaced slots. (built_drum.tests)
+- **The chart** has the prints that the animal leaves, and its bars agree with its drawings.
+- **The previews** have the right drawings, order and spacing, with the hooves on the ground.
 - The bounce follows the footfalls, and no joint jumps as a foot lands or lifts.
 - The names of the gaits, the controls, saving, undoing and links.
 
+A tracing doesn't see the style sheets, so for the design that the page starts with, some of its parts are compared with what Chromium lays out for printing. No test looks at the colors.
+
 The previews show one still picture for each slot. A real drum is dimmer, and makes the animals look narrower.
+
+## What's checked as it runs
+
+Each number from a slider, a save or a link is checked against its range, so no design gets in that the proofs don't cover. A damaged link is refused, and a damaged save starts over.
 
 ## The code
 
