@@ -24,6 +24,13 @@ test "one slider moves all four footfalls from a walk to a gallop" {
   expect says(tab, "A gallop, with all four feet in the air 25% of the time.")
 }
 
+test "on its way from a trot to a canter, the animal isn't said to walk" {
+  tab = open_paused()
+  tab.type("From a walk to a gallop", "24")
+  expect says(tab, "A canter,")
+  expect tab.texts(css(".gait-panel [aria-pressed=true]")) == ["Canter"]
+}
+
 test "a gait's button sets it, and moves the slider there" {
   tab = open_paused()
   tab.click("Trot")
