@@ -49,6 +49,13 @@ fn mirrored(gait: Gait) -> Gait {
 const likeness = 42
 
 pub fn name_of(gait: Gait) -> NamedGait? {
+  // Whatever is called a walk has a foot on the ground at every moment.
+  claim if result == :walk {
+    every percent: Landing {
+      any foot: Foot { gait.is_down(foot, percent) }
+    }
+  }
+
   gaps = NamedGait.all.map(named => {
     (named, min(difference(gait, named.gait()), difference(mirrored(gait), named.gait())))
   })

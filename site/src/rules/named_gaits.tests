@@ -13,6 +13,16 @@ test "each place on the path is found again from its gait, and has a name from t
   expect name_of(gait_at(haste)) is some(named) and path.has(named)
 }
 
+test "the names come in the path's order, and none comes back" {
+  var names = List<NamedGait?>()
+  for haste in 0..=top_haste {
+    name = name_of(gait_at(haste))
+    if haste == 0 or name != name_of(gait_at(haste - 1)) { names.push(name) }
+  }
+
+  expect names == [:walk, :trot, :canter, :gallop]
+}
+
 test "a gait keeps its name whenever it starts, and whichever side leads" (
   named: NamedGait,
   delay: Landing,
