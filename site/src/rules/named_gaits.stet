@@ -45,6 +45,10 @@ fn mirrored(gait: Gait) -> Gait {
   }
 }
 
+// Footfalls alone don't tell a walk from a run. A walker has each foot down for at least half of
+// the stride, and never leaves the ground.
+fn could_be_a_walk(gait: Gait) -> Bool { gait.stance >= 50 and gait.flight() == 0 }
+
 // This is wide enough that every gait on the way from a walk to a gallop has a name.
 const likeness = 42
 
@@ -56,7 +60,8 @@ pub fn name_of(gait: Gait) -> NamedGait? {
     }
   }
 
-  gaps = NamedGait.all.map(named => {
+  candidates = NamedGait.all.filter(named => named != :walk or could_be_a_walk(gait))
+  gaps = candidates.map(named => {
     (named, min(difference(gait, named.gait()), difference(mirrored(gait), named.gait())))
   })
 

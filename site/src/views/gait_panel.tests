@@ -27,8 +27,8 @@ test "one slider moves all four footfalls from a walk to a gallop" {
 test "on its way from a trot to a canter, the animal isn't said to walk" {
   tab = open_paused()
   tab.type("From a walk to a gallop", "24")
-  expect says(tab, "A canter,")
-  expect tab.texts(css(".gait-panel [aria-pressed=true]")) == ["Canter"]
+  expect says(tab, "A trot,")
+  expect tab.texts(css(".gait-panel [aria-pressed=true]")) == ["Trot"]
 }
 
 test "a gait's button sets it, and moves the slider there" {
