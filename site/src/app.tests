@@ -1,4 +1,4 @@
-import test_tabs { css, open_tab }
+import test_tabs { BrowserTab, css, open_tab }
 import ./helpers { open_paused }
 import ./rules/animal { Animal }
 
@@ -81,6 +81,36 @@ test "a change to a linked herd is kept, and Undo leads back to your own" {
   expect tab.value("Neck") == "130"
   tab.click("Undo")
   expect tab.value("Neck") == "50"
+}
+
+// The length of the legs in each design that Undo leads back through, from the one that's showing.
+fn legs_undone(tab: BrowserTab) -> List<Text> {
+  var lengths: List<Text> = [tab.value("Legs")]
+  while tab.is_enabled("Undo") {
+    tab.click("Undo")
+    lengths.push(tab.value("Legs"))
+  }
+
+  lengths
+}
+
+test "your own herd can be had back on another day, after you've changed a linked one" {
+  tab = open_paused()
+  tab.type("Legs", "77")
+  tab.visit(giraffe_link())
+  tab.click("Walk")
+  tab.close()
+  expect legs_undone(open_paused()) == ["160", "77", "120"]
+}
+
+test "Undo in a tab that was left open doesn't destroy a later tab's work" {
+  (forgotten, later) = (open_paused(), open_paused())
+  forgotten.type("Legs", "77")
+  later.type("Legs", "88")
+  later.close()
+  forgotten.click("Undo")
+  forgotten.close()
+  expect legs_undone(open_paused()) == ["120", "88", "77"]
 }
 
 test "a damaged link says so, and a damaged save starts over" {
