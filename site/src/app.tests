@@ -1,3 +1,4 @@
+import random
 import test_tabs { BrowserTab, css, open_tab }
 import ./helpers { open_paused }
 import ./rules/animal { Animal }
@@ -111,6 +112,32 @@ test "Undo in a tab that was left open doesn't destroy a later tab's work" {
   forgotten.click("Undo")
   forgotten.close()
   expect legs_undone(open_paused()) == ["120", "88", "77"]
+}
+
+test "whatever is done in three tabs, each design that was made can be had back afterward" {
+  set_time_limit(120s)
+  var rng = random.new(each(0..6))
+  tabs = List.filled_by(3, _ => open_paused())
+
+  // Each design that's made has legs of its own.
+  var made = List<Text>()
+  for legs in 70..90 {
+    tab = tabs[rng.below(3)]
+    match rng.below(7) {
+      0 => tab.press("ctrl+z")
+      1 => tab.press("ctrl+shift+z")
+      2 => tab.reload()
+      3 => tab.visit(giraffe_link())
+      else => {
+        tab.type("Legs", "{legs}")
+        made.push("{legs}")
+      }
+    }
+  }
+
+  for tab in tabs { tab.close() }
+  found = legs_undone(open_paused())
+  expect made.filter(legs => not found.has(legs)) == []
 }
 
 test "a damaged link says so, and a damaged save starts over" {
