@@ -7,7 +7,7 @@ A zoetrope is a slotted drum that makes a strip of drawings seem to move. This p
 3. **Fit it to a drum.** Say whether the herd stays put or advances, and the page chooses the count and order of the drawings.
 4. **Print it and spin it.** Five sheets of A4 or Letter have the strip, the drum, the instructions and a footprint chart.
 
-Your design is saved in the browser, and each change can be undone. With several tabs open, each keeps its own design, and the latest change is the one that's saved. Copy link shares a herd, and opening such a link doesn't replace your own until you change something.
+Your design is saved in the browser, and each change can be undone. With several tabs open, each keeps its own design, and the latest change is the one that's saved. Copy link shares a herd, and opening such a link doesn't replace your own until you change something. The last 1,000 designs that saves have replaced, from any tab, are kept too. Once the page is opened again, Undo goes back through them, from the latest.
 
 It's written in Stet, whose pages are experimental. It has only been tried in Chromium. The sheets have been measured on screen and printed to a PDF, but nobody has built a drum from them yet.
 

@@ -8,6 +8,7 @@ import widgets/toasts
 import ./art/strip { Strip }
 import ./player
 import ./rules/design { Design }
+import ./rules/past { Past }
 import ./rules/run { Run }
 import ./views/animal_panel { AnimalPanel }
 import ./views/drawings { Definitions }
@@ -19,13 +20,23 @@ import ./views/share_button { ShareButton }
 import ./views/stage { Stage }
 
 live saved = storage.slot("design", Design {})
+live past = storage.slot("past", Past {})
 var design = @saved.value
 live run = Run(@design.animal, @design.gait)
 live strip = Strip(@run, @design.drum)
 
 // The design as it was when the last click or drag ended, so that a whole drag is one step to undo.
 var settled = @saved.value
-var history = undo.History<Design>.new()
+var history = history_before(@saved.value, @past.value)
+
+fn history_before(current: Design, earlier: Past) -> undo.History<Design> {
+  var steps = undo.History<Design>.new()
+  for replaced in earlier.designs {
+    if replaced != current { steps.record(replaced) }
+  }
+
+  steps
+}
 
 // A linked herd isn't saved until it's changed, so looking at a friend's doesn't lose your own.
 task open_link {
@@ -39,8 +50,12 @@ task open_link {
 }
 
 fn save() {
-  @settled = @design
+  // What's replaced may be another tab's, which a tab that was frozen hasn't heard of.
+  @saved.read_again()
+  replaced = copy @saved.value
+  @past.change(it => it.keep(replaced))
   @saved.set(@design)
+  @settled = @design
 
   // A reload would otherwise bring the linked herd back.
   if router.query("herd") is not none { router.replace("/") }

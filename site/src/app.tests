@@ -1,3 +1,4 @@
+import json
 import random
 import test_tabs { BrowserTab, css, open_tab }
 import ./helpers { open_paused }
@@ -112,6 +113,14 @@ test "Undo in a tab that was left open doesn't destroy a later tab's work" {
   forgotten.click("Undo")
   forgotten.close()
   expect legs_undone(open_paused()) == ["120", "88", "77"]
+}
+
+test "a tab that was frozen keeps the design that was saved without its hearing" {
+  tab = open_paused()
+  tab.store(:local, "design", json.encode(Design { animal: Animal(:ram) }), is_heard: false)
+  tab.type("Legs", "77")
+  tab.reload()
+  expect legs_undone(tab) == ["77", "90"]
 }
 
 test "whatever is done in three tabs, each design that was made can be had back afterward" {
