@@ -52,6 +52,16 @@ test "a whole drag of a footfall is one step to undo" {
   expect tab.value("Left hind") == "0" and tab.is_disabled("Undo")
 }
 
+test "a drag that's cut short by a phone call is still saved" {
+  tab = open_paused()
+  tab.finger_down("Left hind", 12.0, 12.0)
+  for x in [50.0, 100.0, 600.0] { tab.finger_move("Left hind", x, 12.0) }
+  tab.cancel_touch()
+  expect tab.value("Left hind") == "99"
+  tab.reload()
+  expect tab.value("Left hind") == "99"
+}
+
 test "a copied link shows the same herd in another browser" {
   tab = open_paused()
   tab.click("Ram")
