@@ -62,6 +62,51 @@ test "a drag that's cut short by a phone call is still saved" {
   expect tab.value("Left hind") == "99"
 }
 
+type Ending = mouse_up | finger_up | interrupted
+
+// Drags a slider through some places, which are shares of its width.
+fn slide(tab: BrowserTab, slider: Str, places: [F64], ending: Ending) {
+  xs = places.map(share => share * tab.bounding_box(slider).width)
+  if ending == :mouse_up {
+    tab.point_at(slider, xs[0], 8.0)
+    tab.pointer_down()
+    for x in xs[1..] { tab.point_at(slider, x, 8.0) }
+    tab.pointer_up()
+  } else {
+    tab.finger_down(slider, xs[0], 8.0)
+    for x in xs[1..] { tab.finger_move(slider, x, 8.0) }
+    if ending == :finger_up { tab.finger_up() } else { tab.cancel_touch() }
+  }
+}
+
+fn expect_one_saved_step(tab: BrowserTab, drag: fn()) {
+  before = tab.texts(css(".reading"))
+  drag()
+  after = tab.texts(css(".reading"))
+  expect after != before
+  other = open_tab("/")
+  expect other.texts(css(".reading")) == after
+  other.close()
+  tab.click("Undo")
+  expect tab.texts(css(".reading")) == before
+}
+
+test "however a drag ends, it's saved, and is one step to undo" {
+  set_time_limit(120s)
+  ending = each(Ending.mouse_up, :finger_up, :interrupted)
+  tab = open_paused()
+  for slider in ["Legs", "Right fore", "Stride", "Slots"] {
+    expect_one_saved_step(tab, () => slide(tab, slider, [0.3, 0.6, 0.9], ending))
+  }
+
+  // This slider replaces the whole gait, even if it comes back to where it was.
+  tab.type("Stride", "200")
+  expect_one_saved_step(
+    tab,
+    () => slide(tab, "From a walk to a gallop", [0.99, 0.5, 0.999], ending),
+  )
+}
+
 test "a copied link shows the same herd in another browser" {
   tab = open_paused()
   tab.click("Ram")
