@@ -95,7 +95,16 @@ view Page() {
     <Masthead/>
     <Definitions strip={@strip}/>
     <Herd strip={@strip}/>
-    <div class="bench" role="presentation" on.click={settle()} on.change={settle()}>
+
+    // A finger's drag sends no change if it's interrupted, or if it ends where it began.
+    <div
+      class="bench"
+      role="presentation"
+      on.click={settle()}
+      on.change={settle()}
+      on.pointerup={settle()}
+      on.pointercancel={settle()}
+    >
       <div class="studio">
         <Stage run={@run} on.step={player.step(@design.drum)}/>
         <AnimalPanel animal={edit @design.animal}/>
