@@ -1,4 +1,4 @@
-import test_tabs { BrowserTab, open_blank_tab, wait }
+import test_tabs { BrowserTab, css, open_blank_tab, wait }
 import ../helpers { number, numbers, open_paused }
 import ../tracing { of_class, shapes_in }
 
@@ -80,4 +80,23 @@ test "the page starts paused for someone who has asked for less motion" {
   tab.set_reduced_motion(true)
   tab.visit("/")
   expect tab.is_visible("Play")
+}
+
+// Whether the middle of the control that has the focus is in the window, and not behind the stage.
+fn is_focus_in_sight(tab: BrowserTab, window_height: Int) -> Bool {
+  (focus, stage) = (tab.bounding_box(css(":focus")), tab.bounding_box(css(".stage")))
+  (x, y) = (focus.x + focus.width / 2.0, focus.y + focus.height / 2.0)
+  is_behind = tab.count(css(".stage :focus")) == 0
+    and stage.x <= x <= stage.x + stage.width
+    and stage.y <= y <= stage.y + stage.height
+
+  0.0 <= y <= F64(window_height) and not is_behind
+}
+
+test "in a narrow window, going back by keyboard doesn't hide a slider behind the stage" {
+  tab = open_paused()
+  tab.resize(700, 700)
+  tab.focus("Stride")
+  for _ in 0..5 { tab.press("shift+tab") }
+  expect tab.is_focused("Left hind") and is_focus_in_sight(tab, 700)
 }
