@@ -100,3 +100,17 @@ test "in a narrow window, going back by keyboard doesn't hide a slider behind th
   for _ in 0..5 { tab.press("shift+tab") }
   expect tab.is_focused("Left hind") and is_focus_in_sight(tab, 700)
 }
+
+test "the focus stays in sight at every stop, both ways, in a window of any shape" {
+  set_time_limit(120s)
+  (width, height) = each((360, 640), (736, 576), (736, 400), (900, 700), (1280, 720))
+  tab = open_paused()
+  tab.resize(width, height)
+  tab.focus("Copy link")
+  for (key, last) in [("tab", "Print 5 sheets"), ("shift+tab", "Copy link")] {
+    while not tab.is_focused(last) {
+      tab.press(key)
+      expect is_focus_in_sight(tab, height)
+    }
+  }
+}
