@@ -151,5 +151,8 @@
   .studio { display: flex; flex-direction: column; gap: 1rem }
   @media (min-height: 36rem) {
     .stage { position: sticky; top: 0; z-index: 1 }
+
+    /* A control that gets the focus stops below the stage's picture and its row of buttons. */
+    .studio .panel :is(button, input) { scroll-margin-top: calc(100vw / 2.2 + 3rem) }
   }
 }
