@@ -46,7 +46,7 @@ The previews show one still picture for each slot. A real drum is dimmer, and ma
 
 ## What's checked as it runs
 
-Each number from a slider, a save or a link is checked against its range, so no design gets in that the proofs don't cover. A damaged link is refused, and a damaged save starts over.
+Each number from a slider, a save or a link is checked against its range, so no design gets in that the proofs don't cover. A damaged save starts over. A damaged link is refused, unless the damage only turns one allowed number into another, since a link has no checksum.
 
 ## The code
 

@@ -19,5 +19,7 @@ pub fn Design.code(self) -> Text { codec.base64_url(json.encode(self)) }
 
 pub fn Design.from_code(code: Str) -> Design? {
   bytes = try codec.from_base64_exact(code, codec.base64_url_safe)
-  json.try_decode<Design>(try bytes.utf8())
+
+  // If a damaged name were skipped, its part of the design would quietly take the default.
+  json.decode_strict<Design>(bytes) catch _ { return none }
 }
