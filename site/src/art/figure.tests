@@ -39,3 +39,15 @@ test "horns grow with their length, and at 0 there are none" (style: Horns) {
 
   expect reaches is [none, some(short), some(long)] and short < long
 }
+
+// How far the lowest point of a figure is above the ground, over a whole stride.
+fn clearance(run: Run) -> F64 {
+  figures = List.filled_by(20, i => draw(run, 500 * i))
+  outlines = figures.flat_map(layers => layers.flat_map(layer => layer.outlines))
+  outlines.flat_map(outline => outline.map(point => point.y)).min() else panic("nothing was drawn")
+}
+
+test "a short horse's tail doesn't go into the ground" {
+  pony = Animal { ..Animal(:horse), legs: 70, back: 70, bulk: 0 }
+  expect clearance(Run(pony, NamedGait.walk.gait())) > -0.01
+}
