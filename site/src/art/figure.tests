@@ -51,3 +51,9 @@ test "a short horse's tail doesn't go into the ground" {
   pony = Animal { ..Animal(:horse), legs: 70, back: 70, bulk: 0 }
   expect clearance(Run(pony, NamedGait.walk.gait())) > -0.01
 }
+
+// Half of these have the shortest legs, since whatever hangs down is then nearest to the ground.
+test "nothing that's drawn goes into the ground" (animal: Animal, gait: Gait, is_short: Bool) {
+  build = if is_short { Animal { ..animal, legs: 70 } } else { animal }
+  expect clearance(Run(build, gait)) > -0.01
+}
