@@ -133,11 +133,11 @@ pub fn Body.ear(self) -> Outline {
 
 pub fn Body.eye(self) -> Outline { dot(@head.at(0.33, 0.04), 1.7) }
 
-// A tail hangs in a walk, and streams out in a gallop.
+// A tail hangs in a walk, and streams out in a gallop. On short legs, it's cut to clear the ground.
 pub fn Body.tail_line(self, length: F64) -> List<Point> {
   curve(
     @trunk.at(-@overhang() * 0.55, 0.7),
-    length,
+    min(length, 0.9 * F64(@animal.legs)),
     share => 205.0
       - 50.0 * @haste
       + share * (70.0 - 25.0 * @haste)
