@@ -71,12 +71,17 @@ pub fn Gait.stance_spans(self, foot: Foot) -> List<(Int, Int)> {
 
 // For what percentage of a stride no foot is down.
 pub fn Gait.flight(self) -> Int {
-  claim (result == 0) == every percent: Landing { any foot: Foot { @is_down(foot, percent) } }
+  claim (result == 0) == every percent: Landing {
+    any foot: Foot { @is_down(foot, percent) }
+  }
 
   var total = 0
   for percent in 0..100 {
     invariant 0 <= total <= percent
-    invariant (total == 0) == every past in 0..percent { any foot: Foot { @is_down(foot, past) } }
+    invariant (total == 0) == every past in 0..percent {
+      any foot: Foot { @is_down(foot, past) }
+    }
+
     if not Foot.all.any(foot => @is_down(foot, percent)) { total += 1 }
   }
 

@@ -16,8 +16,9 @@ pub type Tick = Int where 0 <= it < ticks_per_stride
 // such a sweep, with the body at the top of its bounce, the leg is all but straight.
 const sweep_percent = 75
 
+// This has its own three quarters, so that a slip in `sweep_percent` can't change the rule too.
 spec fn is_within_reach(stride: Int, stance: Stance, legs: Length) -> Bool {
-  stride * stance <= legs * sweep_percent
+  4 * stride * stance <= 3 * legs * 100
 }
 
 pub type Run { pub readonly animal: Animal, pub readonly gait: Gait, pub readonly stride: Stride }
@@ -36,6 +37,11 @@ pub fn Run.new(animal: Animal, gait: Gait) -> Run {
 }
 
 pub fn Run.is_shortened(self) -> Bool { @stride < @gait.wanted_stride }
+
+pub proof fn shortening_is_reported(animal: Animal, gait: Gait) {
+  claim Run(animal, gait).is_shortened()
+    == not is_within_reach(gait.wanted_stride, gait.stance, animal.legs)
+}
 
 // How far the ground has moved back since the stride began.
 pub fn Run.traveled(self, tick: Tick) -> Int { @stride * tick }

@@ -82,11 +82,26 @@ fn planted_foot(run: Run, foot: Foot, tick: Tick) -> Point {
   Point(in_legs(run, home + lead), 0.0)
 }
 
+// Whether a foot is swinging, and isn't within a tenth of its swing from lifting or landing.
+spec fn is_in_mid_swing(run: Run, foot: Foot, tick: Tick) -> Bool {
+  swing = ticks_per_stride - run.stance_ticks()
+  swing <= 10 * (run.since_landing(foot, tick) - run.stance_ticks()) <= 9 * swing
+}
+
+// Goes from 0 up to 1 and back.
+fn arch(done: F64) -> F64 {
+  claim if 0.099 <= done <= 0.901 { 0.35 <= result <= 1.01 }
+
+  4.0 * done * (1.0 - done)
+}
+
 // The path of a foot through the air, from where it lifted to where it will land.
 fn swinging_foot(run: Run, foot: Foot, tick: Tick) -> Point {
+  claim if is_in_mid_swing(run, foot, tick) { result.y >= 0.03 }
+
   (stance, swing) = (run.stance_ticks(), ticks_per_stride - run.stance_ticks())
   done = F64(run.since_landing(foot, tick) - stance) / F64(swing)
-  arc = 4.0 * done * (1.0 - done)
+  arc = arch(done)
 
   // The more time a foot has in the air, the higher it goes, and the further it's flung behind
   // and ahead.
@@ -94,6 +109,7 @@ fn swinging_foot(run: Run, foot: Foot, tick: Tick) -> Point {
   eased = 2.0 * done * done * (3.0 - 2.0 * done) - 1.0
   fling = 0.75 * vigor * arc * (2.0 * done - 1.0)
   half_sweep = in_legs(run, run.stride * stance / 2)
+  prove if is_in_mid_swing(run, foot, tick) { 0.099 <= done <= 0.901 and 0.24 <= vigor <= 3.2 }
   Point(in_legs(run, run.home(foot)) + half_sweep * (eased + fling), (0.08 + 0.08 * vigor) * arc)
 }
 
@@ -101,6 +117,7 @@ fn swinging_foot(run: Run, foot: Foot, tick: Tick) -> Point {
 fn brought_within_reach(root: Point, wanted: Point) -> Point {
   proved require root.x.abs() <= 2.0, 0.809 <= root.y <= 0.911
   claim can_reach(root, result) and is_within(result, 3.0) and result.y >= 0.0
+  claim if wanted.y >= 0.03 { result.y >= 0.03 }
 
   ahead = limited(wanted.x - root.x, 0.75)
   lowest = root.y - (0.98 - ahead * ahead).sqrt()
@@ -119,8 +136,9 @@ pub fn leg_at(run: Run, foot: Foot, tick: Tick) -> Leg {
     )
   }
 
-  // No foot ever sinks into the ground.
+  // No foot ever sinks into the ground, and one that's swinging doesn't drag along it.
   claim result.foot.y >= 0.0
+  claim if is_in_mid_swing(run, foot, tick) { result.foot.y >= 0.03 }
 
   root = spine_at(run, tick).root_of(foot)
   place = if run.is_planted(foot, tick) {
@@ -141,12 +159,18 @@ proof fn legs_convert_back(run: Run, micrometers: Int) {
   claim (in_legs(run, micrometers) * F64(run.animal.legs) - centimeters(micrometers)).abs() <= 1e-9
 }
 
+proof fn lift_in_cm(foot: Point, legs: F64) {
+  require is_within(foot, 4.0), 70.0 <= legs <= 160.0
+  claim if foot.y >= 0.03 { (foot * legs).y >= 2.0 }
+}
+
 // A leg as it's drawn. These claims are in the units of the sliders and the ground, so that they
 // don't share `in_legs` with the code.
 pub fn leg_in_cm(run: Run, foot: Foot, tick: Tick) -> Leg {
   claim has_bones_for(result, F64(run.animal.legs)) and lies_within(result, 700.0)
   claim identical(result.root, spine_at(run, tick).root_of(foot) * F64(run.animal.legs))
   claim result.foot.y >= 0.0
+  claim if is_in_mid_swing(run, foot, tick) { result.foot.y >= 2.0 }
   claim if run.is_planted(foot, tick) {
     result.foot.y == 0.0
       and (result.foot.x - centimeters(run.print_under(foot, tick) - run.traveled(tick))).abs()
@@ -154,6 +178,7 @@ pub fn leg_in_cm(run: Run, foot: Foot, tick: Tick) -> Leg {
   }
 
   proof legs_convert_back(run, run.print_under(foot, tick) - run.traveled(tick))
+  proof lift_in_cm(leg_at(run, foot, tick).foot, F64(run.animal.legs))
   leg_at(run, foot, tick).scaled(F64(run.animal.legs))
 }
 
