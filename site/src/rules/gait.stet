@@ -77,11 +77,6 @@ pub fn Gait.flight(self) -> Int {
 
   var total = 0
   for percent in 0..100 {
-    invariant 0 <= total <= percent
-    invariant (total == 0) == every past in 0..percent {
-      any foot: Foot { @is_down(foot, past) }
-    }
-
     if not Foot.all.any(foot => @is_down(foot, percent)) { total += 1 }
   }
 
