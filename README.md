@@ -19,7 +19,7 @@ It's written in Stet, whose pages are experimental. It has only been tried in Ch
 ## Open questions
 
 - **Should the drawings be widened for a real drum?** Moving slots squeeze the picture sideways, so a bone would seem to shorten as it swings level. By the geometry, a 160 mm drum shows about 80% of the width from 5 cm away, and 60% from 30 cm. The strip has the true proportions. It could be stretched for one distance, or the instructions could say to look from close up.
-- **Should the ground stand still when the herd advances?** Hooves and grass move together, but the drum carries both forward by a fixed amount. In the first design's drum, a stag's ground goes 1.8 mm forward at each slot in a walk, and 1.5 mm back in a gallop. Holding it still would tie the animal's size on paper to its stride.
+- **Should the ground stand still when the herd advances?** Hooves and grass move together, but the drum carries both forward by a fixed amount. In the drum that the page starts with, a stag's ground goes 1.8 mm forward at each slot in a walk, and 1.5 mm back in a gallop. Holding it still would tie the animal's size on paper to its stride.
 - **Should a body always bounce?** If each pair of feet takes even turns and is down for 54% of the time, the walk's rise and the trot's dip cancel, and the body glides. One step between Walk and Trot does that.
 - **Is Undo enough to get an earlier herd back?** It takes a press for each design since, and an arrow key makes a design at each press. The alternative is a list of named herds. A browser that's killed can also lose its last minute of saves.
 
@@ -41,7 +41,7 @@ The proofs stop at joints, sizes and lists of outlines. None says what shape an 
 
 ## What's only tested
 
-- **The flesh,** on generated builds and gaits. The neck and the tail keep their lengths, and the trunk, head, horns, lower legs and hooves keep their shapes. There's no gap from the head to a hoof, and nothing dips into the ground, since a tail is cut to nine tenths of the legs' length. Flesh that spans a joint is meant to stretch: the muscle at the top of each leg, and the neck's skin. (body.tests and figure.tests)
+- **The flesh,** on generated builds and gaits. The neck and the tail keep their lengths, and the trunk, head, horns, lower legs and hooves keep their shapes. There's no gap from the head to a hoof, and nothing dips into the ground, since a tail is at most nine tenths as long as the legs. Flesh that spans a joint is meant to stretch: the muscle at the top of each leg, and the neck's skin. (body.tests and figure.tests)
 - **The printed strip,** on 26 designs. A test traces its SVG, cuts it out, and follows one animal from slot to slot. The near and the distant animal are both whole and run forward. Their planted hooves stand on their own ground's line and go back at its speed, as the grass does, and nothing crosses the edge of a cell. (spun_strip.tests)
 - **The printed drum,** at four sizes. Measured along the lines to cut, the wall, base and strip fit together, with evenly spaced slots. (built_drum.tests)
 - **The chart** has the prints that the animal leaves, and its bars agree with its drawings.
