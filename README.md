@@ -16,14 +16,17 @@ It's written in Stet, whose pages are experimental. It has only been tried in Ch
     stet prove
     stet release        # writes it to site/dist, to be served at the top of a site
 
-## Open questions
+## Rules and limits
 
-- **Should the drawings be widened for a real drum?** Moving slots squeeze the picture sideways, so a bone would seem to shorten as it swings level. By the geometry, a 160 mm drum shows about 80% of the width from 5 cm away, and 60% from 30 cm. The strip has the true proportions. It could be stretched for one distance, or the instructions could say to look from close up.
-- **Should the ground stand still when the herd advances?** Hooves and grass move together, but the drum carries both forward by a fixed amount. In the drum that the page starts with, a stag's ground goes 1.8 mm forward at each slot in a walk, and 1.5 mm back in a gallop. Holding it still would tie the animal's size on paper to its stride.
-- **Should a body always bounce?** If each pair of feet takes even turns and is down for 54% of the time, the walk's rise and the trot's dip cancel, and the body glides. One step between Walk and Trot does that.
-- **Is Undo enough to get an earlier herd back?** It takes a press for each design since, and an arrow key makes a design at each press. The alternative is a list of named herds. A browser that's killed can also lose its last minute of saves.
+- **The strip keeps true proportions.** Moving slots squeeze the picture sideways: by the geometry, a 160 mm drum shows about 80% of the width from 5 cm away, and 60% from 30 cm. The drawings aren't widened for that, and the instructions say to look from about 5 cm.
+- **The ground may drift when the herd advances,** so long as planted hooves move with it. In the drum that the page starts with, a stag's ground goes 1.8 mm forward at each slot in a walk, and 1.5 mm back in a gallop.
+- **An advancing herd has one more drawing than slots for a clockwise spin,** and one fewer for a counterclockwise one.
+- **A leg's reach is three quarters of its length.** That's how far a planted foot may sweep, which all but straightens the leg if the body is at the top of its bounce.
+- **A body may glide** where the walk's rise and the trot's dip cancel. They do if each pair of feet takes even turns and is down for 54% of the time, as at one step between Walk and Trot.
+- **Flesh that spans a joint may stretch.** That's the muscle at the top of each leg, and the neck's skin.
+- **Undo is the way back to an earlier herd.** It takes a press for each design since, and there's no list of named herds. A browser that's killed can lose its last minute of saves.
 
-## The rules, and what's proved
+## What's proved
 
 These are proved for every build, gait and drum that the page accepts, at each of a stride's 10,000 moments.
 
@@ -32,7 +35,7 @@ These are proved for every build, gait and drum that the page accepts, at each o
 - **A figure leaves nothing out.** It has the outlines that the body gives for each of the four legs and hooves, and for the trunk, neck and head. (`figure.draw`)
 - **A stationary herd has as many drawings as slots, and a traveling one has one more or one fewer.** From one slot to the next, each animal is replaced by the next drawing of its stride: in the same place if the herd stays put, and a little ahead if it advances, for either spin. That takes as given which way each spin moves the far wall, and which way the animals face. (`Drum.drawings` and `herd_runs_forward`)
 - **The drawings run forward.** Each of the strip's figures is an even step later in the stride than the one before, and the last leads into the first. So are the figures that are chosen for the distant animal. (`Strip` and `both_animals_run_forward`)
-- **A stride beyond the legs' reach is shortened,** to the longest whole number of centimeters within it, and is marked as shortened. Any other stride is left alone. The reach is the page's own choice: a planted foot may sweep three quarters of its leg's length, which all but straightens the leg if the body is at the top of its bounce. (`Run.new` and `shortening_is_reported`)
+- **A stride beyond the legs' reach is shortened,** to the longest whole number of centimeters within it, and is marked as shortened. Any other stride is left alone. (`Run.new` and `shortening_is_reported`)
 - **The parts' sizes fit.** The wall goes once round the drum, and the strip and the edge of the base are each 1 to 2 mm shorter. Their pieces leave nothing out, stay on their sheets and don't overlap. Neither a tab nor the strip covers a slot, and a sheet fits both A4 and Letter. (`Measures.new` and pieces.stet)
 - **A gait that's called a walk always has a foot on the ground.** The rest of the naming is only tested. (`name_of`)
 - **The list of replaced designs forgets only its oldest,** and only once it has 1,000. That each save adds to it, and that Undo reads it, is only tested. (`Past.keep`)
@@ -41,7 +44,7 @@ The proofs stop at joints, sizes and lists of outlines. None says what shape an 
 
 ## What's only tested
 
-- **The flesh,** on generated builds and gaits. The neck and the tail keep their lengths, and the trunk, head, horns, lower legs and hooves keep their shapes. There's no gap from the head to a hoof, and nothing dips into the ground, since a tail is at most nine tenths as long as the legs. Flesh that spans a joint is meant to stretch: the muscle at the top of each leg, and the neck's skin. (body.tests and figure.tests)
+- **The flesh,** on generated builds and gaits. The neck and the tail keep their lengths, and the trunk, head, horns, lower legs and hooves keep their shapes. There's no gap from the head to a hoof, and nothing dips into the ground, since a tail is at most nine tenths as long as the legs. (body.tests and figure.tests)
 - **The printed strip,** on 26 designs. A test traces its SVG, cuts it out, and follows one animal from slot to slot. The near and the distant animal are both whole and run forward. Their planted hooves stand on their own ground's line and go back at its speed, as the grass does, and nothing crosses the edge of a cell. (spun_strip.tests)
 - **The printed drum,** at four sizes. Measured along the lines to cut, the wall, base and strip fit together, with evenly spaced slots. (built_drum.tests)
 - **The chart** has the prints that the animal leaves, and its bars agree with its drawings.
