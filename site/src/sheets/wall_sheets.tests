@@ -51,3 +51,20 @@ test "the base fits inside the wall, and it and the instructions give the spin" 
     and numbers(tab, ".shown .trim", "transform") == [1.0, 1.0]
   expect tab.has_text(css("ol"), "spin it clockwise")
 }
+
+test "the seventh step says how to look, on screen and whole on the widest drum's sheet" {
+  step = "Keep your eye about 5 cm from the slots. From further off, the animals look narrower."
+  tab = open_paused()
+  tab.type("Width", "175")
+  expect tab.texts(css("ol li"))[6..] == [step]
+
+  tab.set_printing(true)
+  expect tab.texts(css(".step"))[6..] == ["7. {step}"]
+  sheet = tab.bounding_box(css(".printout-more_wall .paper"))
+  var above = tab.bounding_box(css(".wall-c"))
+  for line in tab.bounding_boxes(css(".step")) {
+    expect sheet.x <= line.x and line.x + line.width <= sheet.x + sheet.width
+    expect above.y + above.height <= line.y and line.y + line.height <= sheet.y + sheet.height
+    above = line
+  }
+}

@@ -22,5 +22,6 @@ pub fn assembly(drum: Drum) -> List<Text> {
     "Glue the strip's three pieces into a ring, with the herd facing in, and stand it in the drum.",
     "Push a pin down through the middle of the base, through a bead, and into a cork.",
     "Under a bright lamp, spin it {drum.spin.name} about once a second, and look through the slots.",
+    "Keep your eye about 5 cm from the slots. From further off, the animals look narrower.",
   ]
 }
