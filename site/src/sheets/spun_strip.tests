@@ -13,6 +13,7 @@ import ../rules/ground { Landmark }
 import ../rules/named_gaits { NamedGait }
 import ../rules/point { Point }
 import ../rules/run { Run }
+import ../spacing { flattened, gap_between }
 import ../tracing { Shape, joined, of_class, shapes_in }
 
 with test_tabs
@@ -248,6 +249,57 @@ test "the strip is regrown as the controls change, with nothing left of the one 
   }
 
   expect_a_strip_for(design, tab)
+}
+
+fn gaps(ring: [Cell]) -> List<F64> {
+  ring.map(cell => gap_between(cell.animal(:near), cell.animal(:distant)))
+}
+
+test "in wide cells, the distant animal doesn't stand on the near one's back" {
+  set_time_limit(120s)
+  tab = open_paused()
+  tab.click(each("Ram", "Horse", "Bison"))
+  tab.type("Slots", "8")
+  ring = cut_out(tab)
+  expect ring.size == 7 and gaps(ring).filter(gap => gap < 0.5) == []
+}
+
+test "two tall, humped horses keep apart on the lowest strip" {
+  set_time_limit(120s)
+  ring = cut_out(open_design(Design {
+    animal: Animal {
+      species: :horse,
+      legs: 160,
+      back: 128,
+      neck: 25,
+      bulk: 100,
+      hump: 70,
+      horns: :curl,
+      horn_length: 12,
+    },
+    gait: Gait {
+      left_hind: 99,
+      left_fore: 5,
+      right_hind: 31,
+      right_fore: 51,
+      stance: 20,
+      wanted_stride: 60,
+    },
+    drum: Drum { slots: 8, diameter: 120, travel: :stays_put, spin: :clockwise },
+  }))
+
+  expect ring.size == 8 and ring.all(cell => cell.height.is_near(33.6, 1e-9))
+  expect gaps(ring).filter(gap => gap < 0.5) == []
+  expect_nothing_cut_off(ring)
+}
+
+test "a near animal that has room fills its cell" {
+  set_time_limit(120s)
+  (species, tallest) = each(("Stag", 36.4), ("Ram", 25.1))
+  tab = open_paused()
+  tab.click(species)
+  heights = cut_out(tab).map(cell => joined(cell.animal(:near).map(flattened)).height())
+  expect (heights.max() else 0.0).is_near(tallest, 0.2)
 }
 
 fn random_design(seed: Int) -> Design {
