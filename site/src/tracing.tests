@@ -95,6 +95,13 @@ fn transform(edit shapes: List<Shape>, transforms: Str) {
   }
 }
 
+// What a path would draw, without a page to put it on.
+pub fn shapes_of(path: Str, transforms: Str) -> List<Shape> {
+  var shapes = outlines_in(path)
+  transform(edit shapes, transforms)
+  shapes
+}
+
 // It keeps each definition that it has traced, since every question to a tab takes a while.
 type Tracer { tab: BrowserTab, definitions: Map<Text, List<Shape>> = Map() }
 
@@ -157,8 +164,7 @@ pub fn shapes_in(tab: BrowserTab, element: Str) -> List<Shape> {
 }
 
 test "a path is traced through its commands, and then through its transforms" {
-  var shapes = outlines_in("M-1-.5H3v2ZM 0 0 l 1 1")
-  transform(edit shapes, "translate(10 20) scale(2)")
+  shapes = shapes_of("M-1-.5H3v2ZM 0 0 l 1 1", "translate(10 20) scale(2)")
   expect shapes.size == 2
   expect shapes[0].points == [Point(8.0, 19.0), Point(16.0, 19.0), Point(16.0, 23.0)]
   expect shapes[1] == Shape {

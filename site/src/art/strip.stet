@@ -74,6 +74,9 @@ pub fn Strip.horizon(self) -> F64 {
   (earth_height + F64(@run.animal.legs + 22) * @scale).clamp(0.5 * @height, 0.8 * @height)
 }
 
+// How far right of the middle of its cell the distant animal is.
+pub fn Strip.distant_x(self) -> F64 { -0.24 * @cell_width }
+
 pub fn Strip.distant_scale(self) -> F64 {
   min(@scale / 2.0, (@height - @horizon() - margin) / @extent.top)
 }

@@ -171,11 +171,17 @@ fn expect_nothing_cut_off(film: [Cell]) {
   }
 }
 
+fn gaps(ring: [Cell]) -> List<F64> {
+  ring.map(cell => gap_between(cell.animal(:near), cell.animal(:distant)))
+}
+
 fn expect_a_running_herd(design: Design) { expect_a_strip_for(design, open_design(design)) }
 
 fn expect_a_strip_for(design: Design, tab: BrowserTab) {
   film = watch(cut_out(tab), design.drum)
   expect_nothing_cut_off(film)
+  expect gaps(film).filter(gap => gap < 0.5) == []
+  expect film[0].animal(:distant)[0].scale >= film[0].animal(:near)[0].scale / 5.0
   expect_ground_to_keep_pace(film, design)
   for runner in Runner.all {
     expect_hooves_on_the_ground(film, design, runner)
@@ -249,10 +255,6 @@ test "the strip is regrown as the controls change, with nothing left of the one 
   }
 
   expect_a_strip_for(design, tab)
-}
-
-fn gaps(ring: [Cell]) -> List<F64> {
-  ring.map(cell => gap_between(cell.animal(:near), cell.animal(:distant)))
 }
 
 test "in wide cells, the distant animal doesn't stand on the near one's back" {

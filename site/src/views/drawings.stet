@@ -23,7 +23,7 @@ view Drawing(strip: Strip, drawing: Int) {
     <use
       class="distant"
       href="#figure-{distant_figure(strip.drum, drawing)}"
-      transform="translate({-0.24 * strip.cell_width} {-strip.horizon()}) scale({strip.distant_scale()}) {@centered}"
+      transform="translate({strip.distant_x()} {-strip.horizon()}) scale({strip.distant_scale()}) {@centered}"
     />
     <g class="near" transform="translate(0 {-earth_height}) scale({strip.scale}) {@centered}">
       <Landmarks
