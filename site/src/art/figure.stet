@@ -4,7 +4,7 @@ import ../rules/run { Run, Tick }
 import ./body { Body }
 import ./coats
 import ./horns { horn }
-import ./outline { Outline }
+import ./outline { Outline, triangles_round }
 
 // The style sheet gives each species a color for each ink.
 pub type Ink = coat | shade | pale | dark | horn | black
@@ -95,4 +95,24 @@ pub fn extent_of(figures: [Figure]) -> Extent {
   }
 
   extent
+}
+
+// Small extents that cover the figures' curves between them, and little else.
+pub fn pieces_of(figures: [Figure]) -> List<Extent> {
+  var pieces = List<Extent>()
+  for figure in figures {
+    for layer in figure {
+      for outline in layer.outlines {
+        for (a, b, c) in triangles_round(outline) {
+          pieces.push(Extent {
+            left: min(a.x, min(b.x, c.x)),
+            right: max(a.x, max(b.x, c.x)),
+            top: max(a.y, max(b.y, c.y)),
+          })
+        }
+      }
+    }
+  }
+
+  pieces
 }

@@ -1,6 +1,10 @@
 import ../rules/animal { Animal, Horns }
 import ../rules/named_gaits { NamedGait }
 import ../rules/gait { Foot, Gait }
+import ../rules/point { Point }
+import ../spacing { flattened }
+import ../tracing { shapes_of }
+import ./outline { path_of }
 
 test "every build can be drawn in every gait" (animal: Animal, gait: Gait, tick: Tick) {
   for layer in draw(Run(animal, gait), tick) {
@@ -56,4 +60,14 @@ test "a short horse's tail doesn't go into the ground" {
 test "nothing that's drawn goes into the ground" (animal: Animal, gait: Gait, is_short: Bool) {
   build = if is_short { Animal { ..animal, legs: 70 } } else { animal }
   expect clearance(Run(build, gait)) > -0.01
+}
+
+test "the pieces of a figure cover each curve that's drawn" (first: (i8, i8), rest: [(i8, i8)]) {
+  outline = ([first] + rest).map(((x, y)) => Point(F64(x), F64(y)))
+  pieces = pieces_of([[Layer(:coat, [outline])]])
+  for point in flattened(shapes_of(path_of([outline]), "scale(1 -1)")[0]).points {
+    expect pieces.any(
+      piece => piece.left - 1e-9 <= point.x <= piece.right + 1e-9 and point.y <= piece.top + 1e-9
+    )
+  }
 }

@@ -75,6 +75,26 @@ fn rounded(corners: [Point]) -> Text {
   path + "Z"
 }
 
+// Cuts the rounded outline into arcs of a few cm, and gives a triangle that each stays inside.
+pub fn triangles_round(corners: [Point]) -> List<(Point, Point, Point)> {
+  var triangles = List<(Point, Point, Point)>()
+  for i, corner in corners {
+    start = corners[(i + corners.size - 1) % corners.size].toward(corner, 0.5)
+    end = corner.toward(corners[(i + 1) % corners.size], 0.5)
+    count = (((corner - start).length() + (end - corner).length()) / 6.0).to_int_clamped() + 1
+    for arc in 0..count {
+      (from, to) = (F64(arc) / F64(count), F64(arc + 1) / F64(count))
+
+      // At each share of the way, the tangent joins the points at that share of the two sides.
+      (a, b) = (start.toward(corner, from), corner.toward(end, from))
+      (c, d) = (start.toward(corner, to), corner.toward(end, to))
+      triangles.push((a.toward(b, from), a.toward(b, to), c.toward(d, to)))
+    }
+  }
+
+  triangles
+}
+
 // One SVG path that fills all the outlines. They're all drawn the same way round, or else they'd
 // leave holes where they overlap.
 pub fn path_of(outlines: [Outline]) -> Text {

@@ -3,11 +3,8 @@ import ../rules/drum { Drum }
 import ../rules/measures { Measures, millimeters }
 import ../rules/run { Run, Tick, ticks_per_stride }
 import ./figure { Extent, Figure }
+import ./layout { Cell, Layout }
 
-pub const earth_height = 4.5
-const margin = 0.75
-
-// `scale` is the millimeters of paper for each centimeter of animal.
 pub type Strip {
   pub readonly run: Run,
   pub readonly drum: Drum,
@@ -15,7 +12,7 @@ pub type Strip {
   pub readonly extent: Extent,
   pub readonly cell_width: F64,
   pub readonly height: F64,
-  pub readonly scale: F64,
+  pub readonly layout: Layout,
 }
   // Each drawing has the animal at its own moment of the stride, whichever way the drum spins.
   claim @figures.size == @drum.drawings()
@@ -62,21 +59,9 @@ pub fn Strip.new(run: Run, drum: Drum) -> Strip {
   extent = figure.extent_of(figures)
   sizes = Measures(drum)
   (cell_width, height) = (millimeters(sizes.cell_width), millimeters(sizes.strip_height))
-  scale =
-    min((cell_width - 2.0 * margin) / extent.width(), (height - earth_height - margin) / extent.top)
-  Strip { run, drum, figures, extent, cell_width, height, scale }
+  pieces = figure.pieces_of(figures)
+  layout = Layout(Cell { width: cell_width, height, extent, pieces, legs: run.animal.legs })
+  Strip { run, drum, figures, extent, cell_width, height, layout }
 }
 
 pub fn Strip.length(self) -> F64 { @cell_width * F64(@figures.size) }
-
-// How high the plain reaches. The distant animals run there, clear of the near ones' backs.
-pub fn Strip.horizon(self) -> F64 {
-  (earth_height + F64(@run.animal.legs + 22) * @scale).clamp(0.5 * @height, 0.8 * @height)
-}
-
-// How far right of the middle of its cell the distant animal is.
-pub fn Strip.distant_x(self) -> F64 { -0.24 * @cell_width }
-
-pub fn Strip.distant_scale(self) -> F64 {
-  min(@scale / 2.0, (@height - @horizon() - margin) / @extent.top)
-}

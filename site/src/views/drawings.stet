@@ -1,6 +1,7 @@
 // The strip's drawings. Each is defined once, and then used by the previews and the printed sheets
 // alike. A drawing's origin is the middle of the bottom of its cell.
-import ../art/strip { Strip, distant_figure, earth_height, tick_of }
+import ../art/layout { earth_height }
+import ../art/strip { Strip, distant_figure, tick_of }
 import ./beast { Beast }
 import ./landmarks { Landmarks }
 
@@ -17,21 +18,24 @@ pub view Definitions(strip: Strip) {
 
 view Drawing(strip: Strip, drawing: Int) {
   live centered = "translate({-strip.extent.middle()} 0)"
-  live half_cell = strip.cell_width / strip.scale / 2.0
+  live half_cell = strip.cell_width / strip.layout.scale / 2.0
 
   <g id="drawing-{drawing}">
     <use
       class="distant"
       href="#figure-{distant_figure(strip.drum, drawing)}"
-      transform="translate({strip.distant_x()} {-strip.horizon()}) scale({strip.distant_scale()}) {@centered}"
+      transform="translate({strip.layout.distant_x} {-strip.layout.horizon}) scale({strip.layout.distant_scale}) {@centered}"
     />
-    <g class="near" transform="translate(0 {-earth_height}) scale({strip.scale}) {@centered}">
+    <g
+      class="near"
+      transform="translate(0 {-earth_height}) scale({strip.layout.scale}) {@centered}"
+    >
       <Landmarks
         run={strip.run}
         tick={tick_of(strip.drum, drawing)}
         left={strip.extent.middle() - @half_cell}
         right={strip.extent.middle() + @half_cell}
-        depth={earth_height / strip.scale}
+        depth={earth_height / strip.layout.scale}
       />
       <use href="#figure-{drawing}"/>
     </g>
@@ -41,6 +45,12 @@ view Drawing(strip: Strip, drawing: Int) {
 // The sky, the plain and the earth, for a flat length of strip whose bottom is at y = 0.
 pub view Backdrop(strip: Strip, left: F64, width: F64) {
   <rect class="sky" x={left} y={-strip.height} width={width} height={strip.height}/>
-  <rect class="hills" x={left} y={-strip.horizon()} width={width} height={strip.horizon()}/>
+  <rect
+    class="hills"
+    x={left}
+    y={-strip.layout.horizon}
+    width={width}
+    height={strip.layout.horizon}
+  />
   <rect class="earth" x={left} y={-earth_height} width={width} height={earth_height}/>
 }

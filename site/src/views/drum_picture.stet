@@ -1,7 +1,8 @@
 // The finished drum, seen from above and in front, in millimeters. Places round it are in turns
 // clockwise from the middle of the far wall.
 import math { tau }
-import ../art/strip { Strip, earth_height }
+import ../art/layout { earth_height }
+import ../art/strip { Strip }
 import ../player
 import ../rules/measures { Measures, millimeters, rim_height, slot_width }
 
@@ -87,7 +88,7 @@ view Lining(strip: Strip, radius: F64, extra: F64) {
   live glimpse = player.glimpse(strip.drum)
 
   <path class="sky" d={patch(radius, -0.25, 0.25, 0.0, strip.height)}/>
-  <path class="hills" d={patch(radius, -0.25, 0.25, 0.0, strip.horizon())}/>
+  <path class="hills" d={patch(radius, -0.25, 0.25, 0.0, strip.layout.horizon)}/>
   <path class="earth" d={patch(radius, -0.25, 0.25, 0.0, earth_height)}/>
   for cell in 0..strip.drum.drawings() {
     turns = strip.drum.turns_to(cell, @glimpse) + extra
