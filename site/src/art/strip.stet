@@ -3,7 +3,7 @@ import ../rules/drum { Drum }
 import ../rules/measures { Measures, millimeters }
 import ../rules/run { Run, Tick, ticks_per_stride }
 import ./figure { Extent, Figure }
-import ./layout { Cell, Layout }
+import ./layout { Cell, Layout, keeps_apart }
 
 pub type Strip {
   pub readonly run: Run,
@@ -22,6 +22,17 @@ pub type Strip {
   // Its cells have the size that's proved to fit the drum.
   claim @cell_width == millimeters(Measures(@drum).cell_width)
   claim @height == millimeters(Measures(@drum).strip_height)
+  // Its two animals are apart, whichever of the figures each of them is.
+  claim keeps_apart(
+    Cell {
+      width: @cell_width,
+      height: @height,
+      extent: @extent,
+      pieces: figure.pieces_of(@figures),
+      legs: @run.animal.legs,
+    },
+    @layout,
+  )
 
 // The moment of the stride that a drawing shows.
 pub fn tick_of(drum: Drum, drawing: Int) -> Tick {
@@ -60,6 +71,8 @@ pub fn Strip.new(run: Run, drum: Drum) -> Strip {
   sizes = Measures(drum)
   (cell_width, height) = (millimeters(sizes.cell_width), millimeters(sizes.strip_height))
   pieces = figure.pieces_of(figures)
+
+  // allow(slow-guard): Checking the pieces once costs far less than finding them.
   layout = Layout(Cell { width: cell_width, height, extent, pieces, legs: run.animal.legs })
   Strip { run, drum, figures, extent, cell_width, height, layout }
 }
