@@ -226,3 +226,17 @@ test "random use never breaks the page" {
   tab.set_frame_rate(4)
   tab.run_random_steps(40)
 }
+
+test "one Tab after See the sheets reaches Print, in sight, and the design is as it was" {
+  set_time_limit(120s)
+  (width, is_clicked) = (each(1280, 390), each(false, true))
+  tab = open_paused()
+  tab.resize(width, 800)
+  before = tab.texts(css(".reading"))
+  if is_clicked { tab.click("See the sheets") } else { tab.press_in("See the sheets", "enter") }
+  tab.press("tab")
+  expect tab.is_focused("Print 5 sheets")
+  button = tab.bounding_box("Print 5 sheets")
+  expect 0.0 <= button.y and button.y + button.height <= 800.0
+  expect tab.texts(css(".reading")) == before and tab.is_disabled("Undo") and tab.address() == "/"
+}
