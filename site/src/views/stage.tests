@@ -114,3 +114,20 @@ test "the focus stays in sight at every stop, both ways, in a window of any shap
     }
   }
 }
+
+test "no button scrolls the page away from the focus" {
+  set_time_limit(120s)
+  (width, height) = each((390, 800), (1280, 800))
+  tab = open_paused()
+  tab.resize(width, height)
+  tab.focus("Copy link")
+  while not tab.is_focused("Print 5 sheets") {
+    // Play is left alone, since a moving page is slow to test.
+    if tab.count(css("button:focus:not(.play)")) > 0 {
+      tab.press("enter")
+      expect is_focus_in_sight(tab, height)
+    }
+
+    tab.press("tab")
+  }
+}
