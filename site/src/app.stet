@@ -139,7 +139,7 @@ view Masthead() {
         <Icon name={icons.redo_2}/>
       </button>
       <ShareButton design={@design}/>
-      <button on.click={Window.scroll_to("print")}>
+      <button on.click={print_panel.go_to_sheets()}>
         <Icon name={icons.scissors}/> "See the sheets"
       </button>
     </div>

@@ -16,13 +16,19 @@ table Sheet  | label: Str {
   footprints | "Footprints"
 }
 
+// The focus comes too, and waits on the heading, so that the next Tab reaches the Print button.
+pub fn go_to_sheets() {
+  Window.focus("print-heading")
+  Window.scroll_to("print")
+}
+
 pub view PrintPanel(strip: Strip) {
   var shown = Sheet.strip
   var is_inked = true
 
   <section class="print-panel" id="print">
     <div class="panel">
-      <h2>"Print it and spin it"</h2>
+      <h2 id="print-heading" tabindex="-1">"Print it and spin it"</h2>
       <button class="primary" on.click={Window.print()}>
         <Icon name={icons.printer}/> "Print {Sheet.all.size.with_noun("sheet", "sheets")}"
       </button>
