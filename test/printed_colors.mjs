@@ -3,7 +3,7 @@
 import { equal, ok } from "node:assert/strict"
 import { after, test } from "node:test"
 import { openBrowser } from "./support/chromium.mjs"
-import { isDark, isWhite, timesPaler } from "./support/colors.mjs"
+import { distance, isDark, isGold, isWhite, timesPaler } from "./support/colors.mjs"
 import { openPage } from "./support/printer.mjs"
 
 const browser = await openBrowser()
@@ -80,4 +80,97 @@ test("the widest drum still takes five pages of A4 or Letter, with every word sh
   checkLinesAndWords(marks)
   equal(await page.countPages(8.27, 11.69), 5)
   equal(await page.countPages(8.5, 11), 5)
+})
+
+// A coat may be retouched, so long as it's still most like its own swatch.
+const swatches = {
+  Gazelle: [203, 122, 51],
+  Stag: [156, 79, 43],
+  Ram: [95, 80, 73],
+  Bison: [104, 67, 42],
+  Horse: [166, 69, 42],
+  Giraffe: [223, 167, 76],
+}
+
+function speciesWith(coat) {
+  const [[species, swatch]] = Object.entries(swatches).sort(
+    (a, b) => distance(a[1], coat) - distance(b[1], coat),
+  )
+  return distance(swatch, coat) < 40 ? species : `no species, but ${coat}`
+}
+
+// The one color of some marks, wherever they can be seen.
+function colorOf(marks, ...classes) {
+  const colors = find(marks, ...classes).flatMap(mark => (mark.color ? [mark.color] : []))
+  ok(colors.length > 0, `${classes} can't be seen`)
+  ok(colors.every(color => distance(color, colors[0]) < 8), `${classes} isn't all one color`)
+  return colors[0]
+}
+
+// Returns the inks that the animal has.
+function checkAnimal(marks, species) {
+  const [coat, shade] = ["ink-coat", "ink-shade"].map(ink => colorOf(marks, ink))
+  equal(speciesWith(coat), species)
+
+  // The far legs are the first thing that's drawn, and the near ones are part of the coat.
+  const layers = marks.filter(mark => mark.classes[0]?.startsWith("ink-"))
+  equal(layers[0].classes[0], "ink-shade")
+  ok(timesPaler(coat, shade) >= 1.2, "the far legs aren't darker than the near ones")
+
+  const inks = new Set(layers.map(layer => layer.classes[0]))
+  for (const ink of inks) {
+    const color = colorOf(marks, ink)
+    ok(ink === "ink-coat" || distance(color, coat) >= 25, `${ink} is lost in the coat`)
+    if (ink === "ink-pale") ok(timesPaler(color, coat) > 1, "a pale marking is dark")
+    if (ink === "ink-dark" || ink === "ink-black") ok(timesPaler(coat, color) > 1, `${ink} is pale`)
+  }
+  return inks
+}
+
+function checkStrip(marks, species) {
+  const [near, distant] = [find(marks, "near"), find(marks, "distant")]
+  for (const ink of checkAnimal(near, species)) {
+    // A hoof or a blaze may be too small to measure in the distance.
+    if (find(distant, ink).every(mark => !mark.color)) continue
+    ok(timesPaler(colorOf(distant, ink), colorOf(near, ink)) > 1.05, `distant ${ink} isn't paler`)
+  }
+
+  const [sky, hills, earth] = ["sky", "hills", "earth"].map(band => colorOf(marks, band))
+  ok(distance(sky, hills) >= 20 && distance(hills, earth) >= 20, "a ground's line doesn't show")
+  for (const animal of [near, distant]) {
+    ok(find(animal, "ink-coat").every(mark => mark.color), "a drawing has lost an animal")
+  }
+  const [nearCoat, distantCoat] = [near, distant].map(animal => colorOf(animal, "ink-coat"))
+  ok(timesPaler(distantCoat, nearCoat) >= 1.3, "the distant animal is hardly paler")
+  ok(timesPaler(colorOf(distant, "ink-shade"), distantCoat) < 1, "its far legs aren't darker")
+  ok(timesPaler(sky, distantCoat) >= 1.2, "the distant animal is lost in the sky")
+  ok(timesPaler(hills, nearCoat) >= 1.5, "the near animal is lost in the plain")
+  for (const landmark of ["tuft", "sprout", "stone", "pebbles"]) {
+    const color = colorOf(marks, `landmark-${landmark}`)
+    ok(timesPaler(earth, color) >= 1.5 && !isDark(color), `the ${landmark} is ${color}`)
+  }
+}
+
+for (const species of Object.keys(swatches)) {
+  test(`${species} has its own coat and darker far legs, and is paler far off`, async () => {
+    const page = await openPage(browser)
+    await page.click(species)
+
+    // A horse has no horns until a shape is chosen.
+    if (species === "Horse") await page.click("Spears")
+    const strip = await page.print("strip")
+    checkStrip(strip, species)
+    if (species === "Ram") {
+      const near = ink => colorOf(strip, "near", `ink-${ink}`)
+      ok(isGold(near("horn")), "the horns aren't gold")
+      ok(timesPaler(near("pale"), near("coat")) >= 1.5, "the fleece isn't paler than the legs")
+    }
+
+    equal(speciesWith(colorOf(await page.print("footprints"), "ink-coat")), species)
+  })
+}
+
+test("the strip has the same colors from a dark screen", async () => {
+  const page = await openPage(browser, "dark")
+  checkStrip(await page.print("strip"), "Stag")
 })

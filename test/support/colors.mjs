@@ -11,5 +11,7 @@ export function luminance(color) {
 // WCAG's contrast if the first color is the paler, up to 21 for white on black. Otherwise under 1.
 export const timesPaler = (a, b) => (luminance(a) + 0.05) / (luminance(b) + 0.05)
 
+export const distance = (a, b) => Math.hypot(...a.map((channel, i) => channel - b[i]))
 export const isWhite = color => luminance(color) > 0.95
 export const isDark = color => luminance(color) < 0.05
+export const isGold = ([red, green, blue]) => red > 180 && red > green && green > blue + 60
