@@ -72,7 +72,7 @@ for (const scheme of ["light", "dark"]) {
   })
 }
 
-test("the widest drum still takes five pages of A4 or Letter, with every word showing", async () => {
+test("the widest drum takes five pages of A4 or Letter, with every word showing", async () => {
   const page = await openPage(browser)
   await page.slide("Width", 175)
   const marks = await page.print("more_wall")
@@ -174,3 +174,19 @@ test("the strip has the same colors from a dark screen", async () => {
   const page = await openPage(browser, "dark")
   checkStrip(await page.print("strip"), "Stag")
 })
+
+for (const scheme of ["light", "dark"]) {
+  test(`each foot has its own color on the chart, from a ${scheme} screen`, async () => {
+    const page = await openPage(browser, scheme)
+    const marks = await page.print("footprints")
+    const taken = []
+    for (const foot of ["left_hind", "left_fore", "right_hind", "right_fore"]) {
+      const [print, bar] = ["print", "stance"].map(part => colorOf(marks, part, `foot-${foot}`))
+      ok(distance(print, bar) < 8, `${foot}'s prints don't match its bar`)
+      ok(timesPaler(colorOf(marks, "sky"), bar) >= 2, `${foot} is lost in its lane`)
+      ok(Math.max(...bar) - Math.min(...bar) >= 40, `${foot} is black or gray`)
+      ok(taken.every(other => distance(other, bar) >= 50), `${foot} is like another foot`)
+      taken.push(bar)
+    }
+  })
+}
