@@ -12,12 +12,15 @@ Your design is saved in the browser, and each change can be undone. With several
 It's written in Stet, whose pages are experimental. It has only been tried in Chromium. The sheets have been measured on screen and printed to a PDF, but nobody has built a drum from them yet.
 
     stet run --watch    # serves it, with Node 22.15 or later
-    stet test
+    stet test --scripts # the script in test/ needs Chromium, as some of the tests do
     stet prove
     stet release        # writes it to site/dist, to be served at the top of a site
 
 ## Rules and limits
 
+- **The two animals in a drawing never touch.** At least 0.5 mm of paper lies between them. Both are whole and inside their cell, each on its own ground's line, and each keeps one size and place round the strip. To make room, the horizon rises, and then the distant animal shrinks, to no less than a fifth of the near one's size. Only then does the near one shrink, by a fifth at most.
+- **What has to be cut out or told apart shows in print.** Each slot shows against the wall, dark or not. Each species has its own coat, with darker far legs, and is paler in the distance. On the chart, each foot's prints and bar have a color of their own.
+- **"See the sheets" takes the keyboard along,** so that the next Tab reaches Print.
 - **The strip keeps true proportions.** Moving slots squeeze the picture sideways: by the geometry, a 160 mm drum shows about 80% of the width from 5 cm away, and 60% from 30 cm. The drawings aren't widened for that, and the instructions say to look from about 5 cm.
 - **The ground may drift when the herd advances,** so long as planted hooves move with it. In the drum that the page starts with, a stag's ground goes 1.8 mm forward at each slot in a walk, and 1.5 mm back in a gallop.
 - **An advancing herd has one more drawing than slots for a clockwise spin,** and one fewer for a counterclockwise one.
@@ -35,6 +38,7 @@ These are proved for every build, gait and drum that the page accepts, at each o
 - **A figure leaves nothing out.** It has the outlines that the body gives for each of the four legs and hooves, and for the trunk, neck and head. (`figure.draw`)
 - **A stationary herd has as many drawings as slots, and a traveling one has one more or one fewer.** From one slot to the next, each animal is replaced by the next drawing of its stride: in the same place if the herd stays put, and a little ahead if it advances, for either spin. That takes as given which way each spin moves the far wall, and which way the animals face. (`Drum.drawings` and `herd_runs_forward`)
 - **The drawings run forward.** Each of the strip's figures is an even step later in the stride than the one before, and the last leads into the first. So are the figures that are chosen for the distant animal. (`Strip` and `both_animals_run_forward`)
+- **The two animals are kept apart.** Each of the small boxes that cover the near animal, in all its drawings, is at least 0.55 mm behind or ahead of the box round the distant one, or that far below the horizon. Both animals' boxes are inside the cell. The near one has at least four fifths of the size that would fill the cell, and the distant one at least a fifth of the near one's. It's only tested that the boxes cover the curves, that nothing hangs below an animal's ground, and that the near one keeps its size where there's room. (`Layout.new` and `Strip`)
 - **A stride beyond the legs' reach is shortened,** to the longest whole number of centimeters within it, and is marked as shortened. Any other stride is left alone. (`Run.new` and `shortening_is_reported`)
 - **The parts' sizes fit.** The wall goes once round the drum, and the strip and the edge of the base are each 1 to 2 mm shorter. Their pieces leave nothing out, stay on their sheets and don't overlap. Neither a tab nor the strip covers a slot, and a sheet fits both A4 and Letter. (`Measures.new` and pieces.stet)
 - **A gait that's called a walk always has a foot on the ground.** The rest of the naming is only tested. (`name_of`)
@@ -45,15 +49,17 @@ The proofs stop at joints, sizes and lists of outlines. None says what shape an 
 ## What's only tested
 
 - **The flesh,** on generated builds and gaits. The neck and the tail keep their lengths, and the trunk, head, horns, lower legs and hooves keep their shapes. There's no gap from the head to a hoof, and nothing dips into the ground, since a tail is at most nine tenths as long as the legs. (body.tests and figure.tests)
-- **The printed strip,** on 26 designs. A test traces its SVG, cuts it out, and follows one animal from slot to slot. The near and the distant animal are both whole and run forward. Their planted hooves stand on their own ground's line and go back at its speed, as the grass does, and nothing crosses the edge of a cell. (spun_strip.tests)
+- **The printed strip,** on 26 designs. A test traces its SVG, cuts it out, and follows one animal from slot to slot. The near and the distant animal are both whole and run forward. Their planted hooves stand on their own ground's line and go back at its speed, as the grass does, nothing crosses the edge of a cell, and the two are at least 0.5 mm apart. (spun_strip.tests)
+- **The gap between the animals' curves,** on generated designs and on extreme builds. (strip.tests)
 - **The printed drum,** at four sizes. Measured along the lines to cut, the wall, base and strip fit together, with evenly spaced slots. (built_drum.tests)
+- **The printed colors,** in the drum that the page starts with. A script has Chromium draw the sheets with their print styles, and reads the pixels: the slots, the lines to cut and fold, the words, each species' inks, the ground and the chart's feet. It also counts five pages in a PDF, on A4 and on Letter. (test/printed_colors.mjs)
 - **The chart** has the prints that the animal leaves, and its bars agree with its drawings.
 - **The previews** have the right drawings, order and spacing, with the hooves on the ground.
 - The bounce follows the footfalls, and no joint jumps as a foot lands or lifts.
 - The names of the gaits, which come in order from a walk to a gallop. A walk also needs each foot down for half of the stride.
-- The controls, saving, undoing and links. A drag is saved however it ends, no mix of tabs, links and reloads loses a design, and the keyboard's focus stays in sight.
+- The controls, saving, undoing and links. A drag is saved however it ends, no mix of tabs, links and reloads loses a design, and the keyboard's focus stays in sight, even when a button scrolls the page.
 
-A tracing doesn't see the style sheets, so for the design that the page starts with, some of its parts are compared with what Chromium lays out for printing. No test looks at the colors.
+A tracing doesn't see the style sheets, so for the design that the page starts with, some of its parts are compared with what Chromium lays out for printing. No test looks at the colors of the stage or the controls.
 
 The previews show one still picture for each slot. A real drum is dimmer, and makes the animals look narrower.
 
@@ -61,9 +67,11 @@ The previews show one still picture for each slot. A real drum is dimmer, and ma
 
 Each number from a slider, a save or a link is checked against its range, so no design gets in that the proofs don't cover. A damaged save starts over. A damaged link is refused, unless the damage only turns one allowed number into another, since a link has no checksum.
 
+The proof that the animals are kept apart needs their boxes to be of a sensible size, up to 10 m each way, and that's checked whenever a strip is made.
+
 ## The code
 
-In site/src, rules/ has the gaits, the skeleton, the drum and what's saved, with their claims. art/ puts flesh on the skeleton, views/ has the panels, and sheets/ has what's printed. app.stet holds the design, and player.stet the clock.
+In site/src, rules/ has the gaits, the skeleton, the drum and what's saved, with their claims. art/ puts flesh on the skeleton and fits the animals into their cells, views/ has the panels, and sheets/ has what's printed. app.stet holds the design, and player.stet the clock. test/ has the script that reads the printed colors, since a page test can only read a canvas's.
 
 It uses Stet's look, icons, tabs, toasts, shortcuts and extra/undo. It leaves out two parts that might seem to fit:
 
