@@ -38,7 +38,7 @@ These are proved for every build, gait and drum that the page accepts, at each o
 - **A figure leaves nothing out.** It has the outlines that the body gives for each of the four legs and hooves, and for the trunk, neck and head. (`figure.draw`)
 - **A stationary herd has as many drawings as slots, and a traveling one has one more or one fewer.** From one slot to the next, each animal is replaced by the next drawing of its stride: in the same place if the herd stays put, and a little ahead if it advances, for either spin. That takes as given which way each spin moves the far wall, and which way the animals face. (`Drum.drawings` and `herd_runs_forward`)
 - **The drawings run forward.** Each of the strip's figures is an even step later in the stride than the one before, and the last leads into the first. So are the figures that are chosen for the distant animal. (`Strip` and `both_animals_run_forward`)
-- **The two animals are kept apart.** Each of the small boxes that cover the near animal, in all its drawings, is at least 0.55 mm behind or ahead of the box round the distant one, or that far below the horizon. Both animals' boxes are inside the cell. The near one has at least four fifths of the size that would fill the cell, and the distant one at least a fifth of the near one's. It's only tested that the boxes cover the curves, that nothing hangs below an animal's ground, and that the near one keeps its size where there's room. (`Layout.new` and `Strip`)
+- **The two animals are kept apart.** Each of the small boxes that cover the near animal, in all its drawings, is at least 0.55 mm behind or ahead of the box round the distant one, or that far below the horizon. Both animals' boxes are inside the cell. The near one has at least four fifths of the size that would fill the cell, and the distant one at least a fifth of the near one's. It's only tested that the boxes cover the curves, that nothing hangs below an animal's ground, and that the six species keep their full size in the drum that the page starts with. (`Layout.new` and `Strip`)
 - **A stride beyond the legs' reach is shortened,** to the longest whole number of centimeters within it, and is marked as shortened. Any other stride is left alone. (`Run.new` and `shortening_is_reported`)
 - **The parts' sizes fit.** The wall goes once round the drum, and the strip and the edge of the base are each 1 to 2 mm shorter. Their pieces leave nothing out, stay on their sheets and don't overlap. Neither a tab nor the strip covers a slot, and a sheet fits both A4 and Letter. (`Measures.new` and pieces.stet)
 - **A gait that's called a walk always has a foot on the ground.** The rest of the naming is only tested. (`name_of`)
