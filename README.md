@@ -18,7 +18,12 @@ It's written in Stet, whose pages are experimental. It has only been tried in Ch
 
 ## Rules and limits
 
-- **The two animals in a drawing never touch.** At least 0.5 mm of paper lies between them. Both are whole and inside their cell, each on its own ground's line, and each keeps one size and place round the strip. To make room, the horizon rises, and then the distant animal shrinks, to no less than a fifth of the near one's size. Only then does the near one shrink, by a fifth at most.
+- **A design may have one follower,** which runs behind the leader. It starts as a hornless calf of the leader's, and then has its own build, footfalls and time on the ground. Its Size, from 50 to 100%, scales all that its other sliders say, and so its reach. Changing one animal leaves the other's settings alone.
+- **Leader and follower run on one ground.** Every planted foot of both moves with it, and neither strides beyond its reach. The Stride slider is the herd's, and only the leader's gaits move it. That stride is shortened to the longest whole number of centimeters that the leader can do in one stride and the follower in two. The page names the legs that allow the fewest, and the leader's in a tie. The follower then takes one stride if it can, and otherwise two of half the length.
+- **No two animals in a drawing touch.** At least 0.5 mm of paper lies between any two. All are whole and inside their cell, each on its own ground's line, and each keeps one size and place round the strip. To make room, the horizon rises, and then the distant animal shrinks, to no less than a fifth of the leader's size. Only then do the near ones shrink, to no less than four fifths of the size at which they'd fill the cell, nose to tail.
+- **The drum's panel gives the height of the leader's tallest drawing,** from its lowest point to its highest, to the nearest millimeter.
+- **A follower adds a sixth sheet,** with its tracks to the leader's scale. It never changes the drum's sheets, or the count and order of the drawings. A design without one prints as it did before there were followers.
+- **Choosing "Leader" or "Follower" isn't part of the design.** It isn't saved, shared or undone, and the page opens on the leader.
 - **What has to be cut out or told apart shows in print.** Each slot shows against the wall, dark or not. Each species has its own coat, with darker far legs, and is paler in the distance. On the chart, each foot's prints and bar have a color of their own.
 - **"See the sheets" takes the keyboard along,** so that the next Tab reaches Print.
 - **The strip keeps true proportions.** Moving slots squeeze the picture sideways: by the geometry, a 160 mm drum shows about 80% of the width from 5 cm away, and 60% from 30 cm. The drawings aren't widened for that, and the instructions say to look from about 5 cm.
