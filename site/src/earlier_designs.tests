@@ -1,0 +1,61 @@
+// A save, a link and a list of replaced designs, just as the page wrote them before it had
+// followers.
+import codec
+import sha256
+import test_tabs { BrowserTab, css }
+import ./helpers { open_paused }
+import ./tracing { shapes_in }
+
+with test_tabs
+
+const stag = `{"species":"stag","legs":120,"back":95,"neck":50,"bulk":45,"hump":15,"horns":"antlers","horn_length":70}`
+const bison = `{"species":"bison","legs":112,"back":110,"neck":44,"bulk":100,"hump":90,"horns":"crescent","horn_length":32}`
+
+const gallop =
+  `{"left_hind":0,"left_fore":38,"right_hind":13,"right_fore":52,"stance":24,"wanted_stride":330}`
+
+fn written(animal: Str, slots: Int) -> Text {
+  drum = `{"slots":` + "{slots}" + `,"diameter":160,"travel":"advances","spin":"counterclockwise"}`
+  `{"animal":` + animal + `,"gait":` + gallop + `,"drum":` + drum + "}"
+}
+
+fn open_saved() -> BrowserTab {
+  tab = open_paused()
+  tab.store(:local, "design", written(bison, 10))
+  tab.store(:local, "past", `{"designs":[` + "{written(stag, 12)},{written(bison, 12)}" + "]}")
+  tab.reload()
+  tab.click("Pause")
+  tab
+}
+
+// A digest of every word and outline on a sheet, with its ink, to a hundredth of a millimeter.
+fn fingerprint(tab: BrowserTab, label: Str) -> Text {
+  tab.click(label)
+  var marks = ""
+  for shape in shapes_in(tab, ".shown .paper") {
+    marks.add("{shape.text} {shape.classes.first() else ""}")
+    for point in shape.points { marks.add(" {point.x.to_fixed(2)} {point.y.to_fixed(2)}") }
+  }
+
+  codec.hex(sha256.sha256(marks)[..4])
+}
+
+// The digests were taken from that page too. They only change if a sheet does.
+test "an earlier save or link of a bison on 10 slots prints the five sheets that it did" {
+  set_time_limit(120s)
+  is_linked = each(false, true)
+  link = "/?herd={codec.base64_url(written(bison, 10))}"
+  tab = if is_linked { open_paused(link) } else { open_saved() }
+  expect tab.value("Hump") == "90" and tab.value("Slots") == "10"
+  expect tab.is_visible("Print 5 sheets") and tab.count(css(".paper")) == 5
+  expect ["Strip", "Wall", "More wall", "Base", "Footprints"].map(label => fingerprint(tab, label))
+    == ["d1d683e0", "da567b60", "81446e0d", "8ef42acf", "59948314"]
+}
+
+test "Undo reaches the designs that an earlier page kept" {
+  tab = open_saved()
+  tab.click("Undo")
+  expect tab.value("Hump") == "90" and tab.value("Slots") == "12"
+  tab.click("Undo")
+  expect tab.value("Hump") == "15" and tab.is_disabled("Undo")
+}
