@@ -1,10 +1,10 @@
-// Puts flesh on a skeleton. Lengths are in centimeters, and y points up.
+// Puts flesh on a skeleton. Lengths are in the build's centimeters, at full size, and y points up.
 import math { tau }
 import ../rules/animal { Animal, Species }
 import ../rules/gait { Foot }
 import ../rules/leg { Leg, has_bones_for, lies_within, long_bone }
 import ../rules/point { Point, are_cm_apart, divides_in_shares, heading }
-import ../rules/run { Run, Tick, ticks_per_stride }
+import ../rules/run { Run, Tick }
 import ../rules/skeleton
 import ./outline { Frame, Outline, capsule, curve, dot, ribbon }
 
@@ -53,15 +53,7 @@ pub fn Body.new(run: Run, tick: Tick) -> Body {
   head = Frame(poll, heading(head_degrees + 10.0 * haste + pitch / 2.0) * head_length)
 
   legs = Foot.all.map(foot => skeleton.leg_in_cm(run, foot, tick))
-  Body {
-    animal,
-    trunk,
-    neck_base,
-    head,
-    legs,
-    haste,
-    phase: tau * F64(tick) / F64(ticks_per_stride),
-  }
+  Body { animal, trunk, neck_base, head, legs, haste, phase: tau * F64(tick) / F64(run.period()) }
 }
 
 fn half_depth(animal: Animal) -> F64 { 8.0 + 0.08 * F64(animal.legs) + 0.13 * F64(animal.bulk) }

@@ -71,3 +71,19 @@ test "the pieces of a figure cover each curve that's drawn" (first: (i8, i8), re
     )
   }
 }
+
+test "at half size, two strides are each drawn as the full size's one" (
+  animal: Animal,
+  gait: Gait,
+  tick: Tick,
+) {
+  whole = Run(animal, Gait { ..gait, wanted_stride: 450, stance: max(gait.stance, 30) })
+  half = Run.keeping_up(animal, 50, whole.gait, whole.stride)
+  expect half.strides == 2
+
+  corners = [draw(half, tick), draw(whole, 2 * tick % 10_000)].map(
+    layers => layers.flat_map(layer => layer.outlines.flat_map(outline => outline))
+  )
+  expect corners[0].size == corners[1].size
+  for i, corner in corners[0] { expect (corner - corners[1][i]).length() < 1e-6 }
+}

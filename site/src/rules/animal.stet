@@ -14,6 +14,11 @@ pub type HornLength = Int where 0 <= it <= longest_horns
 
 pub type Percent = Int where 0 <= it <= 100
 
+// A percentage that scales the whole of a build.
+pub const smallest_size = 50
+pub const full_size = 100
+pub type AnimalSize = Int where smallest_size <= it <= full_size
+
 pub table Horns | label: Str {
   spears        | "Spears"
   lyre          | "Lyre"

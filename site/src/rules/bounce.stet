@@ -2,12 +2,12 @@
 // feet, so an uneven gait rocks the back. Heights are shares of a straight leg.
 import math { tau }
 import ./gait { Foot }
-import ./run { Run, Tick, ticks_per_stride }
+import ./run { Run, Tick }
 
 // How far one foot raises its end of the body, from about -1 to 1.
 fn push(run: Run, foot: Foot, tick: Tick) -> F64 {
   past_midway = run.since_landing(foot, tick) - run.stance_ticks() / 2
-  angle = tau * F64(past_midway) / F64(ticks_per_stride)
+  angle = tau * F64(past_midway) / F64(run.period())
 
   // A walker vaults over a planted leg, and a runner sinks onto it as onto a spring.
   vaulting = (F64(run.gait.stance - 54) / 30.0).clamp(-0.4, 0.25)

@@ -33,13 +33,18 @@ pub fn landmarks(run: Run, tick: Tick, left: F64, right: F64) -> List<(Landmark,
 // The prints that a foot has made so far, from the latest back to `left`.
 pub fn prints_behind(run: Run, foot: Foot, tick: Tick, left: F64) -> List<F64> {
   latest = centimeters(run.print_under(foot, tick) - run.traveled(tick))
-  List.filled_by(strides_in_view, age => latest - F64(age * run.stride)).filter(x => x > left)
+  List
+    .filled_by(strides_in_view * run.strides, age => latest - F64(age) * run.own_stride())
+    .filter(x => x > left)
 }
 
 // All of a foot's prints on a length of track, in centimeters from a print of the left hind foot.
 pub fn track(run: Run, foot: Foot, length: Int) -> List<F64> {
   ahead = run.footprint(foot, 0) - run.footprint(:left_hind, 0)
-  first = centimeters(ahead.floor_mod(run.stride * micrometers_per_cm))
-  prints = List.filled_by(length / run.stride + 1, number => first + F64(number * run.stride))
+  first = centimeters(ahead.floor_mod(run.stride * run.period()))
+  prints = List.filled_by(
+    length * run.strides / run.stride + 1,
+    number => first + F64(number) * run.own_stride(),
+  )
   prints.filter(x => x <= F64(length))
 }

@@ -39,3 +39,10 @@ test "the track has the prints that the running animal leaves" (
     expect left.any(print => print.is_near(start + x, 1e-6))
   }
 }
+
+test "two strides leave prints that are half as far apart" {
+  foal = Run.keeping_up(walk().animal, 50, walk().gait, 101)
+  expect track(foal, :left_hind, 202) == [0.0, 50.5, 101.0, 151.5, 202.0]
+  expect track(foal, :right_hind, 100) == [25.25, 75.75]
+  expect prints_behind(foal, :left_hind, 5000, -100.0) == [-8.84, -59.34]
+}

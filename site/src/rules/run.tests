@@ -27,3 +27,25 @@ test "a foot that's still down from the last stride stays on that stride's print
   expect centimeters(run.print_under(:right_fore, 1000)) == 55.0
   expect centimeters(run.lead(:right_fore, 1000)) == -5.0
 }
+
+// At half size, it has legs of 50 cm and a back of 50 cm.
+fn foal(stride: Stride) -> Run {
+  Run.keeping_up(walk(100, 100).animal, 50, walk(100, 100).gait, stride)
+}
+
+test "a small animal takes one stride up to its reach, and two beyond it" {
+  // Legs of 50 cm sweep 37.5 cm, which is 60% of 62.5 cm.
+  expect (foal(62).strides, foal(62).own_stride()) == (1, 62.0)
+  expect (foal(63).strides, foal(63).own_stride()) == (2, 31.5)
+  expect reach(2, 60, 100, 50) == 125
+}
+
+test "an animal that takes two strides lands each foot twice, half of the herd's stride apart" {
+  run = foal(100)
+  expect centimeters(run.footprint(:right_fore, 0)) == 25.0 + 37.5 + 15.0
+  expect [1000, 4000, 9000].map(tick => centimeters(run.print_under(:right_fore, tick)))
+    == [27.5, 77.5, 127.5]
+  expect [1749, 1750, 3749, 3750, 6749, 6750].map(tick => run.is_planted(:right_fore, tick))
+    == [true, false, false, true, true, false]
+  expect [2500, 5000, 9950].map(tick => run.percent_at(tick)) == [50.0, 0.0, 99.0]
+}

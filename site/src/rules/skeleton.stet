@@ -4,7 +4,7 @@ import ./bounce { limited }
 import ./gait { Foot }
 import ./leg { Leg, bend, can_reach, has_bones_for, has_true_bones, lies_within }
 import ./point { Point, are_apart, are_cm_apart, scaling_keeps_lengths, is_within }
-import ./run { Run, Tick, centimeters, micrometers_per_cm, ticks_per_stride }
+import ./run { Run, Tick, centimeters }
 
 pub data Spine { hips: Point, shoulders: Point }
 
@@ -13,7 +13,7 @@ pub fn Spine.root_of(self, foot: Foot) -> Point {
 }
 
 fn in_legs(run: Run, micrometers: Int) -> F64 {
-  F64(micrometers) / F64(run.animal.legs * micrometers_per_cm)
+  F64(micrometers) / F64(run.micrometers(run.animal.legs))
 }
 
 // Whether a leg's root is close enough to its usual place to reach the whole of a stance.
@@ -75,7 +75,7 @@ fn planted_foot(run: Run, foot: Foot, tick: Tick) -> Point {
   claim (result.x - home_of(run, foot)).abs() <= 0.376
 
   (home, lead) = (run.home(foot), run.lead(foot, tick))
-  prove home.abs() <= 800_000 and lead.abs() <= run.animal.legs * 3750
+  prove home.abs() <= 800_000 and lead.abs() * 8 <= run.micrometers(run.animal.legs) * 3
   prove in_legs(run, lead).abs() <= 0.3751
   prove (in_legs(run, home) - home_of(run, foot)).abs() <= 1e-6
   prove (in_legs(run, home + lead) - in_legs(run, home) - in_legs(run, lead)).abs() <= 1e-6
@@ -84,7 +84,7 @@ fn planted_foot(run: Run, foot: Foot, tick: Tick) -> Point {
 
 // Whether a foot is swinging, and isn't within a tenth of its swing from lifting or landing.
 spec fn is_in_mid_swing(run: Run, foot: Foot, tick: Tick) -> Bool {
-  swing = ticks_per_stride - run.stance_ticks()
+  swing = run.period() - run.stance_ticks()
   swing <= 10 * (run.since_landing(foot, tick) - run.stance_ticks()) <= 9 * swing
 }
 
@@ -99,7 +99,7 @@ fn arch(done: F64) -> F64 {
 fn swinging_foot(run: Run, foot: Foot, tick: Tick) -> Point {
   claim if is_in_mid_swing(run, foot, tick) { result.y >= 0.03 }
 
-  (stance, swing) = (run.stance_ticks(), ticks_per_stride - run.stance_ticks())
+  (stance, swing) = (run.stance_ticks(), run.period() - run.stance_ticks())
   done = F64(run.since_landing(foot, tick) - stance) / F64(swing)
   arc = arch(done)
 
@@ -156,7 +156,9 @@ pub fn leg_at(run: Run, foot: Foot, tick: Tick) -> Leg {
 
 proof fn legs_convert_back(run: Run, micrometers: Int) {
   require micrometers.abs() <= 20_000_000
-  claim (in_legs(run, micrometers) * F64(run.animal.legs) - centimeters(micrometers)).abs() <= 1e-9
+  claim (
+    in_legs(run, micrometers) * F64(run.animal.legs) * run.scale() - centimeters(micrometers)
+  ).abs() <= 1e-9
 }
 
 proof fn lift_in_cm(foot: Point, legs: F64) {
@@ -164,8 +166,8 @@ proof fn lift_in_cm(foot: Point, legs: F64) {
   claim if foot.y >= 0.03 { (foot * legs).y >= 2.0 }
 }
 
-// A leg as it's drawn. These claims are in the units of the sliders and the ground, so that they
-// don't share `in_legs` with the code.
+// A leg as it's drawn, before the whole animal is scaled to its size. These claims are in the units
+// of the sliders and the ground, so that they don't share `in_legs` with the code.
 pub fn leg_in_cm(run: Run, foot: Foot, tick: Tick) -> Leg {
   claim has_bones_for(result, F64(run.animal.legs)) and lies_within(result, 700.0)
   claim identical(result.root, spine_at(run, tick).root_of(foot) * F64(run.animal.legs))
@@ -173,8 +175,9 @@ pub fn leg_in_cm(run: Run, foot: Foot, tick: Tick) -> Leg {
   claim if is_in_mid_swing(run, foot, tick) { result.foot.y >= 2.0 }
   claim if run.is_planted(foot, tick) {
     result.foot.y == 0.0
-      and (result.foot.x - centimeters(run.print_under(foot, tick) - run.traveled(tick))).abs()
-        <= 1e-9
+      and (
+        result.foot.x * run.scale() - centimeters(run.print_under(foot, tick) - run.traveled(tick))
+      ).abs() <= 1e-9
   }
 
   proof legs_convert_back(run, run.print_under(foot, tick) - run.traveled(tick))

@@ -4,7 +4,7 @@ import ../rules/gait {
   Foot, Gait, longest_stance, longest_stride, shortest_stance, shortest_stride,
 }
 import ../rules/named_gaits { NamedGait, gait_at, haste_of, name_of, top_haste }
-import ../rules/run { Run, ticks_per_percent }
+import ../rules/run { Run }
 import ./slider { Slider }
 import ./wording
 
@@ -33,7 +33,7 @@ pub view GaitPanel(edit gait: Gait, run: Run) {
       />
     </div>
     <div class="footfalls">
-      for foot in Foot.all { <Footfall foot={foot} gait={edit @gait}/> }
+      for foot in Foot.all { <Footfall foot={foot} gait={edit @gait} run={run}/> }
     </div>
     <p class="hint">"Drag a dot to change when that foot lands."</p>
     <Slider
@@ -72,16 +72,13 @@ view GaitButton(named: NamedGait, edit gait: Gait) {
 }
 
 // The browser's own slider lies over a bar that shows when the foot is down.
-view Footfall(foot: Foot, edit gait: Gait) {
-  <label
-    class="slider footfall foot-{foot.name}"
-    class.down={@gait.is_down(foot, player.tick / ticks_per_percent)}
-  >
+view Footfall(foot: Foot, edit gait: Gait, run: Run) {
+  <label class="slider footfall foot-{foot.name}" class.down={run.is_planted(foot, player.tick)}>
     <span>{foot.label}</span>
     <span class="lane">
       <svg viewBox="0 0 100 10" preserveAspectRatio="none" aria-hidden="true">
         <StanceBars gait={@gait} foot={foot}/>
-        <path class="playhead" d="M {F64(player.tick) / F64(ticks_per_percent)} 0 v 10"/>
+        <path class="playhead" d="M {run.percent_at(player.tick)} 0 v 10"/>
       </svg>
       <input
         type="range"
