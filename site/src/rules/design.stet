@@ -1,18 +1,36 @@
 // Everything that a person chooses. All the rest is worked out from this.
 import codec
 import json { Json }
-import ./animal { Animal }
+import ./animal { Animal, AnimalSize }
 import ./drum { Drum }
-import ./gait { Gait }
+import ./gait { Gait, Timing }
 import ./named_gaits { NamedGait }
 
+const calf_size = 60
+
+pub table Role | label: Str {
+  leader       | "Leader"
+  follower     | "Follower"
+}
+
+pub data Follower { animal: Animal, size: AnimalSize, timing: Timing }
+
+pub Follower is Json
+
+// `animal` and `gait` are the leader's, and that gait's stride is the herd's.
 pub data Design {
   animal: Animal = Animal(:stag),
   gait: Gait = NamedGait.gallop.gait(),
   drum: Drum = Drum {},
+  follower: Follower? = none,
 }
 
 pub Design is Json
+
+// The follower that a leader is given at first.
+pub fn Design.calf(self) -> Follower {
+  Follower { animal: Animal { ..@animal, horn_length: 0 }, size: calf_size, timing: @gait.timing() }
+}
 
 // A design as one word, which is safe in an address.
 pub fn Design.code(self) -> Text { codec.base64_url(json.encode(self)) }

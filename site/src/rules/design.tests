@@ -9,10 +9,24 @@ test "a code is refused if it's cut short, or has a number that no slider gives"
 }
 
 test "a code is refused if a letter of any name in it is damaged" {
-  text = json.encode(Design { animal: Animal(:ram), drum: Drum { slots: 9 } })
+  follower = each(none, some(Design {}.calf()))
+  text = json.encode(Design { animal: Animal(:ram), drum: Drum { slots: 9 }, follower })
   for at, letter in text.bytes {
     if letter is not 'a'..='z' { continue }
     damaged = "{text[..at]}{Char(letter - 32)}{text[at + 1..]}"
     expect Design.from_code(codec.base64_url(damaged)) is none
   }
+}
+
+test "a code is refused if its follower has a size that no slider gives, or none" {
+  text = json.encode(Design { follower: Design {}.calf() })
+  sized = [`"size":50,`, `"size":100,`, `"size":49,`, `"size":101,`, `"size":60.5,`, ""].map(
+    size => Design.from_code(codec.base64_url(text.replace(`"size":60,`, size)))
+  )
+  expect sized.map(design => design?.follower?.size) == [50, 100, none, none, none, none]
+  expect sized[2..].all(design => design is none)
+}
+
+test "a design with no follower is written without a word about one" {
+  expect not json.encode(Design {}).contains("follower")
 }

@@ -31,6 +31,40 @@ pub data Gait {
 
 pub Gait is Json
 
+// A gait without a stride, for an animal that takes its stride from the herd.
+pub data Timing {
+  left_hind: Landing,
+  left_fore: Landing,
+  right_hind: Landing,
+  right_fore: Landing,
+  stance: Stance,
+}
+
+pub Timing is Json
+
+pub fn Gait.timing(self) -> Timing {
+  claim result.gait(@wanted_stride) == self
+
+  Timing {
+    left_hind: @left_hind,
+    left_fore: @left_fore,
+    right_hind: @right_hind,
+    right_fore: @right_fore,
+    stance: @stance,
+  }
+}
+
+pub fn Timing.gait(self, wanted_stride: Stride) -> Gait {
+  Gait {
+    left_hind: @left_hind,
+    left_fore: @left_fore,
+    right_hind: @right_hind,
+    right_fore: @right_fore,
+    stance: @stance,
+    wanted_stride,
+  }
+}
+
 pub fn Gait.landing(self, foot: Foot) -> Landing {
   match foot {
     :left_hind => @left_hind
