@@ -9,7 +9,7 @@ import ./art/strip { Strip }
 import ./player
 import ./rules/design { Design }
 import ./rules/past { Past }
-import ./rules/run { Run }
+import ./rules/runners { Runners }
 import ./views/animal_panel { AnimalPanel }
 import ./views/drawings { Definitions }
 import ./views/drum_panel { DrumPanel }
@@ -22,8 +22,8 @@ import ./views/stage { Stage }
 live saved = storage.slot("design", Design {})
 live past = storage.slot("past", Past {})
 var design = @saved.value
-live run = Run(@design.animal, @design.gait)
-live strip = Strip(@run, @design.drum)
+live runners = Runners(@design)
+live strip = Strip(@runners, @design.drum)
 
 // The design as it was when the last click or drag ended, so that a whole drag is one step to undo.
 var settled = @saved.value
@@ -106,9 +106,9 @@ view Page() {
       on.pointercancel={settle()}
     >
       <div class="studio">
-        <Stage run={@run} on.step={player.step(@design.drum)}/>
+        <Stage run={@runners.leader} on.step={player.step(@design.drum)}/>
         <AnimalPanel animal={edit @design.animal}/>
-        <GaitPanel gait={edit @design.gait} run={@run}/>
+        <GaitPanel gait={edit @design.gait} run={@runners.leader}/>
       </div>
       <DrumPanel drum={edit @design.drum} strip={@strip}/>
     </div>

@@ -40,6 +40,7 @@ fn stacked(
   far_side + behind + [flesh] + markings + details
 }
 
+// The figure is at full size, so whatever shows it scales it by `run.scale()`.
 pub fn draw(run: Run, tick: Tick) -> Figure {
   // Nothing is left out: it has four whole legs with their hooves, a trunk, a neck and a head.
   spec posed = Body(run, tick)
@@ -79,6 +80,27 @@ pub data Extent { left: F64 = 0.0, right: F64 = 0.0, top: F64 = 0.0 }
 
 pub fn Extent.width(self) -> F64 { @right - @left }
 pub fn Extent.middle(self) -> F64 { (@left + @right) / 2.0 }
+
+pub fn Extent.scaled(self, factor: F64) -> Extent {
+  Extent { left: @left * factor, right: @right * factor, top: @top * factor }
+}
+
+pub fn Extent.moved(self, x: F64) -> Extent {
+  Extent { left: @left + x, right: @right + x, top: @top }
+}
+
+pub fn Extent.joined(self, other: Extent) -> Extent {
+  Extent {
+    left: min(@left, other.left),
+    right: max(@right, other.right),
+    top: max(@top, other.top),
+  }
+}
+
+// How far it has to be moved to leave this much bare ground between it and one that's ahead.
+pub fn Extent.place_behind(self, ahead: Extent, spacing: F64) -> F64 {
+  ahead.left - spacing - @right
+}
 
 pub fn extent_of(figures: [Figure]) -> Extent {
   var extent = Extent {}

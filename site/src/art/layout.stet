@@ -1,6 +1,6 @@
-// Fits two animals into a cell of the strip. An extent is in centimeters of animal, and a scale is
-// the millimeters of paper for each of those. Other lengths are in millimeters, from the middle of
-// the bottom of the cell.
+// Fits the near animals and a distant one into a cell of the strip. An extent is in centimeters of
+// animal, and a scale is the millimeters of paper for each of those. Other lengths are in
+// millimeters, from the middle of the bottom of the cell.
 import ../rules/animal { Length }
 import ./figure { Extent }
 
@@ -11,28 +11,47 @@ const margin = 0.75
 const gap = 0.56
 const least_share = 0.202
 
-// `pieces` cover the animal's outlines in all of its drawings, and `extent` covers the pieces.
-// Rounding errors only have a bound if the numbers do, so the extent's is far wider than any build.
-pub data Cell { width: F64, height: F64, extent: Extent, pieces: List<Extent>, legs: Length }
+// `pieces` cover the near animals' outlines in all of their drawings, and `extent` covers the
+// pieces. `nose_to_tail` is its width without the bare ground between a leader and a follower. The
+// distant animal is a copy of the leader.
+pub data Cell {
+  width: F64,
+  height: F64,
+  extent: Extent,
+  nose_to_tail: F64,
+  leader: Extent,
+  pieces: List<Extent>,
+  legs: Length,
+}
   where 20.0 <= width <= 80.0
     and 33.6 <= height <= 49.0
-    and -1000.0 <= extent.left <= -30.0
+    and is_sensible(extent)
+    and is_sensible(leader)
+    and extent.left <= leader.left
+    and leader.right <= extent.right
+    and leader.top <= extent.top
+    and 0.85 * extent.width() <= nose_to_tail <= extent.width()
+    and pieces.all(piece => covers(extent, piece))
+
+// Rounding errors only have a bound if the numbers do, so this one is wider than any two builds.
+fn is_sensible(extent: Extent) -> Bool {
+  -1000.0 <= extent.left <= -30.0
     and 30.0 <= extent.right <= 1000.0
     and 50.0 <= extent.top <= 1000.0
-    and pieces.all(piece => covers(extent, piece))
+}
 
 fn covers(extent: Extent, piece: Extent) -> Bool {
   extent.left - 0.001 <= piece.left <= piece.right <= extent.right + 0.001
     and -1000.0 <= piece.top <= extent.top + 0.001
 }
 
-// The near animal stands on the earth, in the middle. The distant one stands on the horizon.
+// The near animals stand on the earth, in the middle. The distant one stands on the horizon.
 pub data Layout { scale: F64, horizon: F64, distant_x: F64, distant_scale: F64 }
 
-// Where a point of an animal is on the paper, if it's `x` ahead of the middle of the back.
-spec fn on_paper(cell: Cell, x: F64, scale: F64) -> F64 { (x - cell.extent.middle()) * scale }
+// How far a point of an extent is from the middle of it, on the paper.
+spec fn on_paper(extent: Extent, x: F64, scale: F64) -> F64 { (x - extent.middle()) * scale }
 
-// Whether a piece of the near animal is well behind or well ahead of the whole distant one.
+// Whether a piece of a near animal is well behind or well ahead of the whole distant one.
 spec fn is_beside(
   cell: Cell,
   piece: Extent,
@@ -40,10 +59,10 @@ spec fn is_beside(
   distant_x: F64,
   distant_scale: F64,
 ) -> Bool {
-  on_paper(cell, piece.right, scale) + 0.55
-      <= distant_x + on_paper(cell, cell.extent.left, distant_scale)
-    or on_paper(cell, piece.left, scale) - 0.55
-      >= distant_x + on_paper(cell, cell.extent.right, distant_scale)
+  on_paper(cell.extent, piece.right, scale) + 0.55
+      <= distant_x + on_paper(cell.leader, cell.leader.left, distant_scale)
+    or on_paper(cell.extent, piece.left, scale) - 0.55
+      >= distant_x + on_paper(cell.leader, cell.leader.right, distant_scale)
 }
 
 spec fn is_below(piece: Extent, scale: F64, horizon: F64) -> Bool {
@@ -57,22 +76,41 @@ pub spec fn keeps_apart(cell: Cell, layout: Layout) -> Bool {
   }
 }
 
-spec fn is_inside(cell: Cell, x: F64, ground: F64, scale: F64) -> Bool {
-  0.5 - cell.width / 2.0 <= x + on_paper(cell, cell.extent.left, scale)
-    and x + on_paper(cell, cell.extent.right, scale) <= cell.width / 2.0 - 0.5
+spec fn is_inside(cell: Cell, extent: Extent, x: F64, ground: F64, scale: F64) -> Bool {
+  0.5 - cell.width / 2.0 <= x + on_paper(extent, extent.left, scale)
+    and x + on_paper(extent, extent.right, scale) <= cell.width / 2.0 - 0.5
     and 4.5 <= ground
-    and ground + cell.extent.top * scale <= cell.height - 0.5
+    and ground + extent.top * scale <= cell.height - 0.5
 }
 
-// The near animal's scale, if it has the cell to itself.
+// The scale at which something this long and this tall fills a cell.
+fn filling_scale(width: F64, height: F64, length: F64, top: F64) -> F64 {
+  min((width - 2.0 * margin) / length, (height - earth_height - margin) / top)
+}
+
+// The near animals' scale, if they have the cell to themselves.
 fn Cell.full_scale(self) -> F64 {
   claim 0.009 <= result <= 0.9
   claim result * @extent.width() <= @width - 1.499 and result * @extent.top <= @height - 5.249
 
-  min((@width - 2.0 * margin) / @extent.width(), (@height - earth_height - margin) / @extent.top)
+  filling_scale(@width, @height, @extent.width(), @extent.top)
 }
 
-// The horizon is about level with the near animal's back, unless it has to be higher.
+// The least that they may shrink to. The bare ground between them counts against the fifth that
+// they may lose.
+fn Cell.least_scale(self) -> F64 {
+  claim 0.0 <= result <= @full_scale()
+  claim result * @extent.top <= 0.81 * (@height - 5.249)
+
+  0.81 * filling_scale(@width, @height, @nose_to_tail, @extent.top)
+}
+
+// The centimeters of bare ground that keep two near animals apart, even at their least scale.
+pub fn spacing(width: F64, height: F64, nose_to_tail: F64, top: F64) -> F64 {
+  gap / (0.8 * filling_scale(width, height, nose_to_tail, top))
+}
+
+// The horizon is about level with the leader's back, unless it has to be higher.
 fn Cell.lowest_horizon(self, scale: F64) -> F64 {
   proved require 0.0 <= scale <= 1.0
   claim 16.0 <= result <= 0.8 * @height
@@ -80,15 +118,15 @@ fn Cell.lowest_horizon(self, scale: F64) -> F64 {
   (earth_height + F64(@legs + 22) * scale).clamp(0.5 * @height, 0.8 * @height)
 }
 
-// The largest scale at which an animal fits above a horizon.
+// The largest scale at which the distant animal fits above a horizon.
 fn Cell.room_above(self, horizon: F64) -> F64 {
   proved require 0.0 <= horizon <= 2000.0
-  claim result.abs() <= 50.0 and (horizon + @extent.top * result + 0.75 - @height).abs() <= 0.001
+  claim result.abs() <= 50.0 and (horizon + @leader.top * result + 0.75 - @height).abs() <= 0.001
 
-  (@height - horizon - margin) / @extent.top
+  (@height - horizon - margin) / @leader.top
 }
 
-// How high the horizon has to be for the distant animal to clear one piece of the near one.
+// How high the horizon has to be for the distant animal to clear one piece of a near one.
 fn Cell.horizon_over(self, piece: Extent, scale: F64, distant_x: F64, distant_scale: F64) -> F64 {
   proved require covers(@extent, piece), -80.0 <= distant_x <= 0.0
   proved require 0.0 <= scale <= 1.0, 0.0 <= distant_scale <= 1.0
@@ -96,14 +134,14 @@ fn Cell.horizon_over(self, piece: Extent, scale: F64, distant_x: F64, distant_sc
   claim result <= 5.07 + @extent.top * scale
 
   middle = @extent.middle()
-  left = distant_x + (@extent.left - middle) * distant_scale - gap
-  right = distant_x + (@extent.right - middle) * distant_scale + gap
+  left = distant_x + (@leader.left - @leader.middle()) * distant_scale - gap
+  right = distant_x + (@leader.right - @leader.middle()) * distant_scale + gap
   if (piece.right - middle) * scale <= left or (piece.left - middle) * scale >= right { return 0.0 }
 
   earth_height + piece.top * scale + gap
 }
 
-// Stands both animals at these scales, with the horizon no higher than it has to be.
+// Stands the animals at these scales, with the horizon no higher than it has to be.
 fn Cell.arranged(self, scale: F64, distant_scale: F64) -> Layout {
   proved require 0.0 <= scale <= 1.0, 0.0 <= distant_scale <= 1.0
   claim result.scale == scale and result.distant_scale == distant_scale
@@ -128,18 +166,18 @@ fn Cell.arranged(self, scale: F64, distant_scale: F64) -> Layout {
 fn Cell.has_room_for(self, layout: Layout) -> Bool {
   proved require 0.0 <= layout.horizon <= 2000.0, 0.0 <= layout.distant_scale <= 1.0
   claim if result {
-    layout.horizon + @extent.top * layout.distant_scale <= @height - 0.5
+    layout.horizon + @leader.top * layout.distant_scale <= @height - 0.5
   }
 
   layout.distant_scale <= @room_above(layout.horizon)
 }
 
-proof fn is_centered(cell: Cell, scale: F64, largest: F64) {
-  require 0.0 <= scale <= largest <= 1.0
+proof fn is_centered(extent: Extent, scale: F64, largest: F64, widest: F64) {
+  require is_sensible(extent), 0.0 <= scale <= largest <= 1.0, extent.width() <= widest <= 2000.0
 
-  spec half = largest * cell.extent.width() / 2.0 + 0.01
-  claim -half <= on_paper(cell, cell.extent.left, scale)
-  claim on_paper(cell, cell.extent.right, scale) <= half
+  spec half = largest * widest / 2.0 + 0.01
+  claim -half <= on_paper(extent, extent.left, scale)
+  claim on_paper(extent, extent.right, scale) <= half
 }
 
 proof fn smaller_animals_fit(cell: Cell, layout: Layout, full: F64) {
@@ -148,32 +186,32 @@ proof fn smaller_animals_fit(cell: Cell, layout: Layout, full: F64) {
     full * cell.extent.top <= cell.height - 5.249
   require 0.0 <= layout.scale <= full, 0.0 <= layout.distant_scale <= full / 2.0
   require layout.distant_x == -0.24 * cell.width, 16.0 <= layout.horizon
-  require layout.horizon + cell.extent.top * layout.distant_scale <= cell.height - 0.5
-  claim is_inside(cell, 0.0, 4.5, layout.scale)
-  claim is_inside(cell, layout.distant_x, layout.horizon, layout.distant_scale)
+  require layout.horizon + cell.leader.top * layout.distant_scale <= cell.height - 0.5
+  claim is_inside(cell, cell.extent, 0.0, 4.5, layout.scale)
+  claim is_inside(cell, cell.leader, layout.distant_x, layout.horizon, layout.distant_scale)
 
-  is_centered(cell, layout.scale, full)
-  is_centered(cell, layout.distant_scale, full / 2.0)
+  is_centered(cell.extent, layout.scale, full, cell.extent.width())
+  is_centered(cell.leader, layout.distant_scale, full / 2.0, cell.extent.width())
 }
 
-proof fn one_fits_over_the_other(cell: Cell, full: F64, horizon: F64) {
-  require 0.009 <= full <= 0.9, full * cell.extent.top <= cell.height - 5.249
-  require 16.0 <= horizon <= max(0.8 * cell.height, 5.07 + cell.extent.top * (0.81 * full))
-  claim horizon + cell.extent.top * (least_share * (0.81 * full)) <= cell.height - 0.5
+proof fn one_fits_over_the_other(cell: Cell, least: F64, horizon: F64) {
+  require 0.0 <= least <= 0.9, least * cell.extent.top <= 0.81 * (cell.height - 5.249)
+  require 16.0 <= horizon <= max(0.8 * cell.height, 5.07 + cell.extent.top * least)
+  claim horizon + cell.leader.top * (least_share * least) <= cell.height - 0.5
 }
 
-// The layout is the same for every drawing, so that neither animal jumps or changes size.
+// The layout is the same for every drawing, so that no animal jumps or changes size.
 pub fn Layout.new(cell: Cell) -> Layout {
   claim keeps_apart(cell, result)
-  claim is_inside(cell, 0.0, 4.5, result.scale)
-  claim is_inside(cell, result.distant_x, result.horizon, result.distant_scale)
+  claim is_inside(cell, cell.extent, 0.0, 4.5, result.scale)
+  claim is_inside(cell, cell.leader, result.distant_x, result.horizon, result.distant_scale)
 
-  // The near animal is at most a fifth smaller than one that would fill the cell alone.
-  spec alone = min((cell.width - 1.5) / cell.extent.width(), (cell.height - 5.25) / cell.extent.top)
-  claim 0.8 * alone <= result.scale
+  // The near animals are at most a fifth smaller than those that would fill the cell, nose to tail.
+  spec filling = min((cell.width - 1.5) / cell.nose_to_tail, (cell.height - 5.25) / cell.extent.top)
+  claim 0.8 * filling <= result.scale
   claim result.scale / 5.0 <= result.distant_scale
 
-  // The distant animal gives way first, and the near one only if that isn't enough.
+  // The distant animal gives way first, and the near ones only if that isn't enough.
   full = cell.full_scale()
   var distant_scale = min(full / 2.0, cell.room_above(cell.lowest_horizon(full)))
   while distant_scale > least_share * full {
@@ -188,8 +226,9 @@ pub fn Layout.new(cell: Cell) -> Layout {
     distant_scale *= 0.95
   }
 
+  least = cell.least_scale()
   var scale = full
-  while scale > 0.81 * full {
+  while scale > least {
     invariant scale <= full
 
     layout = cell.arranged(scale, least_share * scale)
@@ -201,9 +240,9 @@ pub fn Layout.new(cell: Cell) -> Layout {
     scale *= 0.99
   }
 
-  // At this size, one animal fits over the very top of the other.
-  layout = cell.arranged(0.81 * full, least_share * (0.81 * full))
-  proof one_fits_over_the_other(cell, full, layout.horizon)
+  // At this size, the distant animal fits over the very top of the near ones.
+  layout = cell.arranged(least, least_share * least)
+  proof one_fits_over_the_other(cell, least, layout.horizon)
   proof smaller_animals_fit(cell, layout, full)
   layout
 }

@@ -2,37 +2,40 @@
 import ../rules/drum { Drum }
 import ../rules/measures { Measures, millimeters }
 import ../rules/run { Run, Tick, ticks_per_stride }
+import ../rules/runners { Runners }
 import ./figure { Extent, Figure }
 import ./layout { Cell, Layout, keeps_apart }
 
+// One animal in each of the drawings. The figures are at full size, and `extent` is at its own.
+pub data Poses { run: Run, figures: List<Figure>, extent: Extent }
+
+// The middle of the follower's back is `x` centimeters ahead of the leader's, which is negative.
+pub data Following { poses: Poses, x: F64 }
+
+// `extent` is the room that the leader and any follower take up together.
 pub type Strip {
-  pub readonly run: Run,
   pub readonly drum: Drum,
-  pub readonly figures: List<Figure>,
+  pub readonly leader: Poses,
+  pub readonly follower: Following?,
   pub readonly extent: Extent,
   pub readonly cell_width: F64,
   pub readonly height: F64,
   pub readonly layout: Layout,
 }
-  // Each drawing has the animal at its own moment of the stride, whichever way the drum spins.
-  claim @figures.size == @drum.drawings()
-  claim every drawing in 0..@figures.size {
-    identical(@figures[drawing], figure.draw(@run, tick_of(@drum, drawing)))
-  }
+  // Each drawing has the animals at its own moment of the stride, whichever way the drum spins.
+  claim has_each_moment(@leader, @drum)
+  claim if @follower is some(follower) { has_each_moment(follower.poses, @drum) }
   // Its cells have the size that's proved to fit the drum.
   claim @cell_width == millimeters(Measures(@drum).cell_width)
   claim @height == millimeters(Measures(@drum).strip_height)
-  // Its two animals are apart, whichever of the figures each of them is.
-  claim keeps_apart(
-    Cell {
-      width: @cell_width,
-      height: @height,
-      extent: @extent,
-      pieces: figure.pieces_of(@figures),
-      legs: @run.animal.legs,
-    },
-    @layout,
-  )
+  // The distant animal is apart from the near ones, whichever of the figures each of them is.
+  claim keeps_apart(cell_for(@cell_width, @height, @leader, @follower), @layout)
+
+spec fn has_each_moment(poses: Poses, drum: Drum) -> Bool {
+  poses.figures.size == drum.drawings() and every drawing in 0..poses.figures.size {
+    identical(poses.figures[drawing], figure.draw(poses.run, tick_of(drum, drawing)))
+  }
+}
 
 // The moment of the stride that a drawing shows.
 pub fn tick_of(drum: Drum, drawing: Int) -> Tick {
@@ -56,25 +59,61 @@ spec fn is_a_step_on(drum: Drum, earlier: Int, later: Int) -> Bool {
   (elapsed * drum.drawings() - ticks_per_stride).abs() < drum.drawings()
 }
 
-// From each drawing to the next, and from the last to the first, both animals take an even step on.
+// From each drawing to the next, and from the last to the first, the leader and the distant animal
+// each take an even step on.
 pub proof fn both_animals_run_forward(drum: Drum, drawing: Int, next: Int) {
   require 0 <= drawing < drum.drawings() and next == (drawing + 1) % drum.drawings()
   claim is_a_step_on(drum, drawing, next)
   claim is_a_step_on(drum, distant_figure(drum, drawing), distant_figure(drum, next))
 }
 
-pub fn Strip.new(run: Run, drum: Drum) -> Strip {
-  claim result.run == run and result.drum == drum
+fn Poses.new(run: Run, drum: Drum) -> Poses {
+  claim result.run == run and has_each_moment(result, drum)
 
   figures = List.filled_by(drum.drawings(), drawing => figure.draw(run, tick_of(drum, drawing)))
-  extent = figure.extent_of(figures)
-  sizes = Measures(drum)
-  (cell_width, height) = (millimeters(sizes.cell_width), millimeters(sizes.strip_height))
-  pieces = figure.pieces_of(figures)
-
-  // allow(slow-guard): Checking the pieces once costs far less than finding them.
-  layout = Layout(Cell { width: cell_width, height, extent, pieces, legs: run.animal.legs })
-  Strip { run, drum, figures, extent, cell_width, height, layout }
+  extent = figure.extent_of(figures).scaled(run.scale())
+  Poses { run, figures, extent }
 }
 
-pub fn Strip.length(self) -> F64 { @cell_width * F64(@figures.size) }
+// Puts a follower behind its leader, in a cell of this width and height.
+fn Following.new(take poses: Poses, ahead: Extent, width: F64, height: F64) -> Following {
+  own = poses.extent
+  spacing = layout.spacing(width, height, ahead.width() + own.width(), max(ahead.top, own.top))
+  Following { poses, x: own.place_behind(ahead, spacing) }
+}
+
+fn cell_for(width: F64, height: F64, leader: Poses, follower: Following?) -> Cell {
+  var extent = leader.extent, nose_to_tail = leader.extent.width()
+  var pieces = figure.pieces_of(leader.figures)
+  if follower is some(Following { poses, x }) {
+    extent = extent.joined(poses.extent.moved(x))
+    nose_to_tail += poses.extent.width()
+    pieces += figure.pieces_of(poses.figures).map(piece => piece.scaled(poses.run.scale()).moved(x))
+  }
+
+  // allow(slow-guard): Checking the pieces once costs far less than finding them.
+  Cell {
+    width,
+    height,
+    extent,
+    nose_to_tail,
+    leader: leader.extent,
+    pieces,
+    legs: leader.run.animal.legs,
+  }
+}
+
+pub fn Strip.new(runners: Runners, drum: Drum) -> Strip {
+  claim result.leader.run == runners.leader and result.drum == drum
+  claim result.follower?.poses.run == runners.follower
+
+  sizes = Measures(drum)
+  (cell_width, height) = (millimeters(sizes.cell_width), millimeters(sizes.strip_height))
+  leader = Poses(runners.leader, drum)
+  follower =
+    runners.follower.map(run => Following(Poses(run, drum), leader.extent, cell_width, height))
+  cell = cell_for(cell_width, height, leader, follower)
+  Strip { drum, leader, follower, extent: cell.extent, cell_width, height, layout: Layout(cell) }
+}
+
+pub fn Strip.length(self) -> F64 { @cell_width * F64(@drum.drawings()) }

@@ -11,13 +11,13 @@ const left = 24.0
 const width = 222.0
 
 pub view FootprintSheet(strip: Strip) {
-  live gait = strip.run.gait
+  live gait = strip.leader.run.gait
 
   <Paper
-    title="{strip.run.animal.species.label} tracks"
+    title="{strip.leader.run.animal.species.label} tracks"
     note="{wording.gait_name(@gait)}, {wording.flight(@gait)}."
   >
-    <g transform="translate({left} 52)"><Track run={strip.run}/></g>
+    <g transform="translate({left} 52)"><Track run={strip.leader.run}/></g>
     <g transform="translate({left} 136)"><Timing strip={strip}/></g>
   </Paper>
 }
@@ -66,17 +66,22 @@ view Track(run: Run) {
 
 // Each drawing stands over its moment in the stride.
 view Timing(strip: Strip) {
-  live scale = min(width / F64(strip.figures.size) / strip.extent.width(), 25.0 / strip.extent.top)
+  live scale = min(
+    width / F64(strip.leader.figures.size) / strip.leader.extent.width(),
+    25.0 / strip.leader.extent.top,
+  )
 
   <text class="title" x={1.0 - left} y="-36">"Which feet are down in each drawing"</text>
   for row, foot in Foot.all key row {
     <g class="timing foot-{foot.name}" transform="translate(0 {10 * row})">
       <text x={1.0 - left} y="5.2">{foot.label}</text>
       <rect class="sky" width={width} height="8"/>
-      <g transform="scale({width / 100.0} 0.8)"><StanceBars gait={strip.run.gait} foot={foot}/></g>
+      <g transform="scale({width / 100.0} 0.8)">
+        <StanceBars gait={strip.leader.run.gait} foot={foot}/>
+      </g>
     </g>
   }
-  for drawing in 0..strip.figures.size {
+  for drawing in 0..strip.leader.figures.size {
     x = width * F64(tick_of(strip.drum, drawing)) / F64(ticks_per_stride)
     <use href="#figure-{drawing}" transform="translate({x} -5) scale({@scale})"/>
     <path class="cut" d="M {x} -3 v 44"/>

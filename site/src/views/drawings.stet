@@ -1,5 +1,6 @@
 // The strip's drawings. Each is defined once, and then used by the previews and the printed sheets
 // alike. A drawing's origin is the middle of the bottom of its cell.
+import ../art/figure { Extent }
 import ../art/layout { earth_height }
 import ../art/strip { Strip, distant_figure, tick_of }
 import ./beast { Beast }
@@ -8,7 +9,7 @@ import ./landmarks { Landmarks }
 pub view Definitions(strip: Strip) {
   <svg class="definitions" aria-hidden="true">
     <defs>
-      for drawing, figure in strip.figures key drawing {
+      for drawing, figure in strip.leader.figures key drawing {
         <g id="figure-{drawing}"><Beast figure={figure}/></g>
         <Drawing strip={strip} drawing={drawing}/>
       }
@@ -16,22 +17,23 @@ pub view Definitions(strip: Strip) {
   </svg>
 }
 
+fn centered(extent: Extent) -> Text { "translate({-extent.middle()} 0)" }
+
 view Drawing(strip: Strip, drawing: Int) {
-  live centered = "translate({-strip.extent.middle()} 0)"
   live half_cell = strip.cell_width / strip.layout.scale / 2.0
 
   <g id="drawing-{drawing}">
     <use
       class="distant"
       href="#figure-{distant_figure(strip.drum, drawing)}"
-      transform="translate({strip.layout.distant_x} {-strip.layout.horizon}) scale({strip.layout.distant_scale}) {@centered}"
+      transform="translate({strip.layout.distant_x} {-strip.layout.horizon}) scale({strip.layout.distant_scale}) {centered(strip.leader.extent)}"
     />
     <g
       class="near"
-      transform="translate(0 {-earth_height}) scale({strip.layout.scale}) {@centered}"
+      transform="translate(0 {-earth_height}) scale({strip.layout.scale}) {centered(strip.extent)}"
     >
       <Landmarks
-        run={strip.run}
+        run={strip.leader.run}
         tick={tick_of(strip.drum, drawing)}
         left={strip.extent.middle() - @half_cell}
         right={strip.extent.middle() + @half_cell}
