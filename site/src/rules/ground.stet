@@ -3,8 +3,8 @@
 import ./gait { Foot }
 import ./run { Run, Tick, centimeters, micrometers_per_cm }
 
-// This many of the shortest strides cover the widest picture, on each side of the animal.
-const strides_in_view = 12
+// This many of the herd's shortest strides cover the widest picture, on each side of an animal.
+const strides_in_view = 16
 
 // `percent` is how far along a stride the landmark lies.
 pub table Landmark | percent: Int {

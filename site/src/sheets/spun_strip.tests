@@ -6,13 +6,13 @@ import test_tabs { BrowserTab, css }
 import ../art/figure
 import ../helpers { open_design, open_paused }
 import ../rules/animal { Animal, Horns, Species }
-import ../rules/design { Design }
+import ../rules/design { Design, Follower }
 import ../rules/drum { Drum, Spin, Travel }
 import ../rules/gait { Foot, Gait }
 import ../rules/ground { Landmark }
 import ../rules/named_gaits { NamedGait }
 import ../rules/point { Point }
-import ../rules/run { Run }
+import ../rules/runners { Runners }
 import ../spacing { flattened, gap_between }
 import ../tracing { Shape, joined, of_class, shapes_in }
 
@@ -68,30 +68,49 @@ fn watch(ring: [Cell], drum: Drum) -> List<Cell> {
   film
 }
 
-type Runner = near | distant
+type Runner = leader | follower | distant
 
 fn Cell.animal(self, runner: Runner) -> List<Shape> {
   of_class(@shapes, runner.name).filter(shape => shape.classes[0].starts_with("ink-"))
 }
 
 fn Cell.line_under(self, runner: Runner) -> F64 {
-  if runner == :near { @ground } else { @horizon }
+  if runner == :distant { @horizon } else { @ground }
 }
 
-// How far through its stride an animal should be, in ten-thousandths.
+// How far through the herd's stride an animal should be, in ten-thousandths.
 fn moment(runner: Runner, glimpse: Int, glimpses: Int) -> Int {
-  head_start = if runner == :near { 0 } else { glimpses / 3 }
+  head_start = if runner == :distant { glimpses / 3 } else { 0 }
   (glimpse + head_start) % glimpses * 10_000 / glimpses
 }
 
+// The distant animal is a copy of the leader.
+fn settings_of(design: Design, runner: Runner) -> Follower {
+  if runner == :follower { return design.follower else panic("there's no follower") }
+
+  Follower { animal: design.animal, size: 100, timing: design.gait.timing() }
+}
+
+fn reach_of(design: Design, runner: Runner) -> F64 {
+  Follower { animal, size, timing } = settings_of(design, runner)
+  0.75 * F64(animal.legs * size) / F64(timing.stance)
+}
+
 fn stride_of(design: Design) -> F64 {
-  F64(min(design.gait.wanted_stride, 75 * design.animal.legs / design.gait.stance))
+  alone = min(F64(design.gait.wanted_stride), reach_of(design, :leader).floor())
+  if design.follower is none {
+    alone
+  } else {
+    min(alone, (2.0 * reach_of(design, :follower)).floor())
+  }
 }
 
 // A path has its points to the nearest millimeter of animal.
 const rounding = 0.051
 
 fn expect_hooves_on_the_ground(film: [Cell], design: Design, runner: Runner) {
+  Follower { animal, size, timing } = settings_of(design, runner)
+  strides = if stride_of(design) <= reach_of(design, runner) { 1 } else { 2 }
   for glimpse, cell in film {
     // The hooves are the first four black shapes, and the eye is the last.
     hooves = of_class(cell.animal(runner), "ink-black")
@@ -100,18 +119,21 @@ fn expect_hooves_on_the_ground(film: [Cell], design: Design, runner: Runner) {
       hoof = hooves[i]
       expect hoof.bottom() <= cell.line_under(runner) + 1e-9
 
-      since =
-        (moment(runner, glimpse, film.size) - 100 * design.gait.landing(foot)).floor_mod(10_000)
-      if since >= 100 * design.gait.stance { continue }
+      landing = 100 * timing.gait(100).landing(foot)
+      since = (strides * moment(runner, glimpse, film.size) - landing).floor_mod(10_000)
+      if since >= 100 * timing.stance { continue }
       expect hoof.bottom().is_near(cell.line_under(runner), 1e-9)
 
       // A foot passes under its hip or shoulder halfway through its stance. It's 12/29 of the way
       // from the heel to the toe.
-      home = F64(design.animal.back) * if foot.is_fore { 0.5 } else { -0.5 }
-      lead = stride_of(design) * F64(50 * design.gait.stance - since) / 10_000.0
+      home = F64(animal.back * size) / 100.0 * if foot.is_fore { 0.5 } else { -0.5 }
+      lead = stride_of(design) / F64(strides) * F64(50 * timing.stance - since) / 10_000.0
       middle_of_back = film[0].animal(runner)[0].origin.x
       x = hoof.left() + hoof.width() * 12.0 / 29.0 - middle_of_back
-      expect (x / hoof.scale).is_near(home + lead, rounding)
+
+      // The follower is on the leader's ground, so it's measured at the leader's scale.
+      scale = if runner == :follower { cell.animal(:leader)[0].scale } else { hoof.scale }
+      expect (x / scale).is_near(home + lead, rounding)
     }
   }
 }
@@ -119,7 +141,7 @@ fn expect_hooves_on_the_ground(film: [Cell], design: Design, runner: Runner) {
 // Once the distance that's been run is added, each kind of landmark is at one place in every
 // stride.
 fn expect_ground_to_keep_pace(film: [Cell], design: Design) {
-  (stride, scale) = (stride_of(design), film[0].animal(:near)[0].scale)
+  (stride, scale) = (stride_of(design), film[0].animal(:leader)[0].scale)
   var sightings = 0
   for kind in Landmark.all {
     var places = List<F64>()
@@ -127,7 +149,7 @@ fn expect_ground_to_keep_pace(film: [Cell], design: Design) {
       for mark in of_class(cell.shapes, "landmark-{kind.name}") {
         expect mark.origin.y.is_near(cell.ground, 1e-9)
         places.push(
-          mark.origin.x / scale / stride + F64(moment(:near, glimpse, film.size)) / 10_000.0
+          mark.origin.x / scale / stride + F64(moment(:leader, glimpse, film.size)) / 10_000.0
         )
       }
     }
@@ -146,8 +168,15 @@ fn expect_ground_to_keep_pace(film: [Cell], design: Design) {
 fn expect_whole_animals(film: [Cell], design: Design, runner: Runner) {
   first = film[0].animal(runner)[0]
   expect first.scale > 0.0
+  runners = Runners(design)
+  run = if runner == :follower {
+    runners.follower else panic("it has none")
+  } else {
+    runners.leader
+  }
+
   for glimpse, cell in film {
-    layers = figure.draw(Run(design.animal, design.gait), moment(runner, glimpse, film.size))
+    layers = figure.draw(run, moment(runner, glimpse, film.size))
     wanted = layers.flat_map(layer => layer.outlines.map(outline => (layer.ink, outline)))
     printed = cell.animal(runner)
     expect printed.size == wanted.size
@@ -172,7 +201,18 @@ fn expect_nothing_cut_off(film: [Cell]) {
 }
 
 fn gaps(ring: [Cell]) -> List<F64> {
-  ring.map(cell => gap_between(cell.animal(:near), cell.animal(:distant)))
+  ring.map(
+    cell => gap_between(cell.animal(:leader) + cell.animal(:follower), cell.animal(:distant))
+  )
+}
+
+fn expect_a_follower_behind(film: [Cell], follower: Follower) {
+  for cell in film {
+    (ahead, behind) = (cell.animal(:leader), cell.animal(:follower))
+    expect joined(behind).right() + 0.5 <= joined(ahead).left()
+    expect (behind[0].scale / ahead[0].scale).is_near(F64(follower.size) / 100.0, 1e-9)
+    expect behind.all(shape => shape.classes.has("coat-{follower.animal.species.name}"))
+  }
 }
 
 fn expect_a_running_herd(design: Design) { expect_a_strip_for(design, open_design(design)) }
@@ -181,9 +221,15 @@ fn expect_a_strip_for(design: Design, tab: BrowserTab) {
   film = watch(cut_out(tab), design.drum)
   expect_nothing_cut_off(film)
   expect gaps(film).filter(gap => gap < 0.5) == []
-  expect film[0].animal(:distant)[0].scale >= film[0].animal(:near)[0].scale / 5.0
+  expect film[0].animal(:distant)[0].scale >= film[0].animal(:leader)[0].scale / 5.0
   expect_ground_to_keep_pace(film, design)
+  if design.follower is some(follower) { expect_a_follower_behind(film, follower) }
   for runner in Runner.all {
+    if runner == :follower and design.follower is none {
+      expect film.all(cell => cell.animal(runner).is_empty())
+      continue
+    }
+
     expect_hooves_on_the_ground(film, design, runner)
     expect_whole_animals(film, design, runner)
   }
@@ -300,7 +346,7 @@ test "a near animal that has room fills its cell" {
   (species, tallest) = each(("Stag", 36.4), ("Ram", 25.1))
   tab = open_paused()
   tab.click(species)
-  heights = cut_out(tab).map(cell => joined(cell.animal(:near).map(flattened)).height())
+  heights = cut_out(tab).map(cell => joined(cell.animal(:leader).map(flattened)).height())
   expect (heights.max() else 0.0).is_near(tallest, 0.2)
 }
 
@@ -338,4 +384,55 @@ fn random_design(seed: Int) -> Design {
 test "a random herd runs forward on the ground, for each count of slots and each spin" {
   set_time_limit(120s)
   expect_a_running_herd(random_design(each(0..18)))
+}
+
+test "a random follower runs behind its leader, on the same ground" {
+  set_time_limit(120s)
+  seed = each(0..6)
+  other = random_design(101 + 2 * seed)
+  follower = Follower { animal: other.animal, size: 50 + 10 * seed, timing: other.gait.timing() }
+  expect_a_running_herd(Design { ..random_design(20 + seed), follower })
+}
+
+test "a calf takes two strides to its leader's one, and the grass goes by with both" {
+  set_time_limit(120s)
+  design = Design { follower: Design {}.calf() }
+  tab = open_design(design)
+  expect_a_strip_for(design, tab)
+
+  film = watch(cut_out(tab), design.drum)
+  numerals = [0, 1, 2, 3].map(foot => {
+    down = film.filter(cell => hoof_of(cell, :follower, foot).bottom().is_near(cell.ground, 1e-9))
+    down.map(cell => cell.numeral).join(" ")
+  })
+
+  expect film.size == 11 and numerals == ["1 2 7", "4 9", "2 3 8", "4 5 10"]
+
+  // From drawing 1 to drawing 2, the left hind hooves and a tuft all go back by 30 cm.
+  places = film[..2].map(cell => [
+    hoof_of(cell, :leader, 0).left(),
+    hoof_of(cell, :follower, 0).left(),
+    (of_class(cell.shapes, "landmark-tuft").last() else panic("there's no tuft")).origin.x,
+  ])
+  scale = film[0].animal(:leader)[0].scale
+  for i in 0..3 {
+    expect ((places[0][i] - places[1][i]) / scale).is_near(30.0, 2.0 * rounding)
+  }
+}
+
+fn hoof_of(cell: Cell, runner: Runner, foot: Int) -> Shape {
+  of_class(cell.animal(runner), "ink-black")[foot]
+}
+
+test "a huge giraffe follows a small ram, in wide cells and in the narrowest" {
+  set_time_limit(120s)
+  giraffe = Animal { ..Animal(:giraffe), neck: 140, horns: :antlers, horn_length: 100 }
+  expect_a_running_herd(Design {
+    animal: Animal { ..Animal(:ram), legs: 70 },
+    follower: Follower { ..Design {}.calf(), animal: giraffe, size: 100 },
+    drum: each(
+      Drum { slots: 8, diameter: 175 },
+      Drum { slots: 16, diameter: 120, spin: :clockwise },
+    ),
+  })
 }

@@ -13,6 +13,18 @@ pub view Definitions(strip: Strip) {
         <g id="figure-{drawing}"><Beast figure={figure}/></g>
         <Drawing strip={strip} drawing={drawing}/>
       }
+      if strip.follower is some(follower) {
+        run = follower.poses.run
+        for drawing, figure in follower.poses.figures key drawing {
+          <g
+            id="follower-{drawing}"
+            class="coat-{run.animal.species.name}"
+            transform="scale({run.scale()})"
+          >
+            <Beast figure={figure}/>
+          </g>
+        }
+      }
     </defs>
   </svg>
 }
@@ -39,7 +51,10 @@ view Drawing(strip: Strip, drawing: Int) {
         right={strip.extent.middle() + @half_cell}
         depth={earth_height / strip.layout.scale}
       />
-      <use href="#figure-{drawing}"/>
+      <use class="leader" href="#figure-{drawing}"/>
+      if strip.follower is some(follower) {
+        <use class="follower" href="#follower-{drawing}" x={follower.x}/>
+      }
     </g>
   </g>
 }
