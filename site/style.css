@@ -69,6 +69,10 @@
 
 .animal-panel { grid-area: animal }
 .animal-panel .chips button { flex: auto; padding-inline: 0.3rem }
+.roles { display: grid; gap: 0.3rem }
+.roles .segmented { display: flex }
+.roles .segmented button { flex: 1 }
+.panel > .true-size { margin-top: -0.5rem }
 .species { display: grid; grid-template-columns: repeat(3, 1fr); gap: 0.4rem }
 .species button {
   display: grid;

@@ -7,7 +7,7 @@ import widgets/shortcuts
 import widgets/toasts
 import ./art/strip { Strip }
 import ./player
-import ./rules/design { Design }
+import ./rules/design { Design, Role }
 import ./rules/past { Past }
 import ./rules/runners { Runners }
 import ./views/animal_panel { AnimalPanel }
@@ -24,6 +24,9 @@ live past = storage.slot("past", Past {})
 var design = @saved.value
 live runners = Runners(@design)
 live strip = Strip(@runners, @design.drum)
+
+// Which animal the controls show. That's the leader if there's no follower.
+var chosen = Role.leader
 
 // The design as it was when the last click or drag ended, so that a whole drag is one step to undo.
 var settled = @saved.value
@@ -107,7 +110,7 @@ view Page() {
     >
       <div class="studio">
         <Stage run={@runners.leader} on.step={player.step(@design.drum)}/>
-        <AnimalPanel animal={edit @design.animal}/>
+        <AnimalPanel design={edit @design} role={edit @chosen}/>
         <GaitPanel gait={edit @design.gait} run={@runners.leader}/>
       </div>
       <DrumPanel drum={edit @design.drum} strip={@strip}/>

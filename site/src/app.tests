@@ -1,3 +1,4 @@
+import codec
 import json
 import random
 import test_tabs { BrowserTab, css, open_tab }
@@ -116,6 +117,40 @@ test "a copied link shows the same herd in another browser" {
   expect link.starts_with("http")
   friend = open_tab("/?{link.cut('?').1 else ""}", browser: "friend")
   expect friend.value("Legs") == "90" and friend.value("Slots") == "9"
+}
+
+fn followers_size(tab: BrowserTab) -> Text {
+  tab.click("Follower")
+  tab.value("Size")
+}
+
+test "a follower is undone, saved and shared, and choosing an animal is no step" {
+  tab = open_paused()
+  tab.click("Add a follower")
+  tab.type("Size", "80")
+  tab.click("Leader")
+  tab.click("Remove the follower")
+  for size in ["80", "60"] {
+    tab.click("Undo")
+    expect followers_size(tab) == size
+  }
+
+  tab.click("Undo")
+  expect tab.is_visible("Add a follower") and tab.is_disabled("Undo")
+  tab.click("Redo")
+  tab.click("Leader")
+  tab.click("Redo")
+  tab.click("Copy link")
+  link = tab.copied() else ""
+  expect followers_size(open_tab("/?{link.cut('?').1 else ""}", browser: "friend")) == "80"
+  tab.reload()
+  expect followers_size(tab) == "80"
+}
+
+test "a link whose follower has a size of 49 is refused" {
+  text = json.encode(Design { follower: Design {}.calf() }).replace(`"size":60`, `"size":49`)
+  tab = open_paused("/?herd={codec.base64_url(text)}")
+  expect tab.has_text(css(".toast"), "That link is damaged") and tab.is_visible("Add a follower")
 }
 
 fn giraffe_link() -> Text { "/?herd={Design { animal: Animal(:giraffe) }.code()}" }

@@ -47,6 +47,7 @@ test "an earlier save or link of a bison on 10 slots prints the five sheets that
   link = "/?herd={codec.base64_url(written(bison, 10))}"
   tab = if is_linked { open_paused(link) } else { open_saved() }
   expect tab.value("Hump") == "90" and tab.value("Slots") == "10"
+  expect tab.is_visible("Add a follower")
   expect tab.is_visible("Print 5 sheets") and tab.count(css(".paper")) == 5
   expect ["Strip", "Wall", "More wall", "Base", "Footprints"].map(label => fingerprint(tab, label))
     == ["d1d683e0", "da567b60", "81446e0d", "8ef42acf", "59948314"]

@@ -32,6 +32,11 @@ pub fn Design.calf(self) -> Follower {
   Follower { animal: Animal { ..@animal, horn_length: 0 }, size: calf_size, timing: @gait.timing() }
 }
 
+// The build that a role's controls show and change.
+pub fn Design.animal_of(self, role: Role) -> edit Animal {
+  if role == :follower and edit @follower is some(follower) { follower.animal } else { @animal }
+}
+
 // A design as one word, which is safe in an address.
 pub fn Design.code(self) -> Text { codec.base64_url(json.encode(self)) }
 

@@ -14,6 +14,9 @@ pub fn flight(gait: Gait) -> Text {
   }
 }
 
+// To the nearest millimeter, as in "72 cm" or "52.5 cm".
+pub fn length(centimeters: F64) -> Text { "{centimeters.to_fixed(1)} cm".replace(".0", "") }
+
 pub fn assembly(drum: Drum) -> List<Text> {
   [
     "Cut out every piece along its solid line, and then the {drum.slots} slots.",
