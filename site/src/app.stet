@@ -111,7 +111,7 @@ view Page() {
       <div class="studio">
         <Stage run={@runners.leader} on.step={player.step(@design.drum)}/>
         <AnimalPanel design={edit @design} role={edit @chosen}/>
-        <GaitPanel gait={edit @design.gait} run={@runners.leader}/>
+        <GaitPanel design={edit @design} role={@chosen} runners={@runners}/>
       </div>
       <DrumPanel drum={edit @design.drum} strip={@strip}/>
     </div>

@@ -8,6 +8,12 @@ pub fn open_paused(address: Str = "/") -> BrowserTab {
   tab
 }
 
+pub fn open_with_calf() -> BrowserTab {
+  tab = open_paused()
+  tab.click("Add a follower")
+  tab
+}
+
 pub fn open_design(design: Design) -> BrowserTab { open_paused("/?herd={design.code()}") }
 
 // The numbers in an attribute, such as a transform or a path.

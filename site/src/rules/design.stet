@@ -32,9 +32,35 @@ pub fn Design.calf(self) -> Follower {
   Follower { animal: Animal { ..@animal, horn_length: 0 }, size: calf_size, timing: @gait.timing() }
 }
 
-// The build that a role's controls show and change.
+// The build that a role's controls show and change. If there's no follower, both are the leader.
 pub fn Design.animal_of(self, role: Role) -> edit Animal {
   if role == :follower and edit @follower is some(follower) { follower.animal } else { @animal }
+}
+
+// The gait that a role's controls show. Its stride is always the herd's.
+pub fn Design.gait_of(self, role: Role) -> Gait {
+  claim result.wanted_stride == @gait.wanted_stride
+
+  if role == :follower and @follower is some(follower) {
+    follower.timing.gait(@gait.wanted_stride)
+  } else {
+    @gait
+  }
+}
+
+pub fn Design.set_gait(edit self, role: Role, gait: Gait) {
+  // The other animal is left alone, and only the leader's gait brings its stride.
+  claim if role == :follower and old @follower is some(follower) {
+    self == Design { ..old self, follower: Follower { ..follower, timing: gait.timing() } }
+  } else {
+    self == Design { ..old self, gait }
+  }
+
+  if role == :follower and edit @follower is some(follower) {
+    follower.timing = gait.timing()
+  } else {
+    @gait = gait
+  }
 }
 
 // A design as one word, which is safe in an address.

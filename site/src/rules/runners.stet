@@ -67,6 +67,10 @@ pub fn Runners.new(design: Design) -> Runners {
   }
 }
 
+pub fn Runners.run_of(self, role: Role) -> Run {
+  if role == :follower { @follower else @leader } else { @leader }
+}
+
 // A foot of each that's down goes back by just as much as the other, so neither drags on the ground
 // that the other stands on.
 pub proof fn planted_feet_keep_together(

@@ -1,5 +1,5 @@
 import test_tabs { BrowserTab, css, wait }
-import ../helpers { number, open_paused }
+import ../helpers { number, open_paused, open_with_calf }
 
 with test_tabs
 
@@ -79,4 +79,84 @@ test "a stride beyond the legs' reach is shortened, and comes back with longer l
 
   tab.type("Legs", "100")
   expect tab.texts(css(".reach")) == ["The stride is within the legs' reach."]
+}
+
+// The first sentence about the herd's stride, and how the follower keeps up with it.
+fn strides(tab: BrowserTab) -> List<Text> {
+  [Text(tab.texts(css(".reach"))[0].cut('.').0)] + tab.texts(css(".keeping-up strong"))
+}
+
+const in_reach = "The stride is within the legs' reach"
+
+test "the follower takes one stride if that's within its reach, and otherwise two" {
+  tab = open_with_calf()
+  expect strides(tab) == [in_reach, "two strides of 165 cm"]
+  tab.type("Size", "88")
+  expect strides(tab) == [in_reach, "one stride of 330 cm"]
+  tab.type("Size", "87")
+  expect strides(tab) == [in_reach, "two strides of 165 cm"]
+}
+
+test "a small follower shortens the herd's stride, until it's removed" {
+  tab = open_with_calf()
+  tab.type("Size", "50")
+  tab.click("Ram")
+  tab.click("Walk")
+  expect tab.value("Size") == "50" and tab.value("Stride") == "330" and says(tab, "A walk")
+  expect strides(tab) == ["Shortened to 105 cm by the follower's legs", "two strides of 52.5 cm"]
+  tab.click("Leader")
+  expect says(tab, "A gallop") and tab.value("Legs") == "120"
+  tab.click("Footprints")
+  expect tab.texts(css(".shown .stride")) == ["One stride is 105 cm, shortened from 330 cm"]
+  tab.click("Remove the follower")
+  expect strides(tab) == [in_reach] and tab.texts(css(".stride")) == ["One stride is 330 cm"]
+}
+
+test "the leader's legs are named if they shorten the stride, and in a tie" {
+  tab = open_with_calf()
+  tab.type("Size", "75")
+  tab.click("Leader")
+  tab.click("Ram")
+  shortened = "Shortened to 281 cm by the leader's legs"
+  expect strides(tab) == [shortened, "one stride of 281 cm"]
+  tab.click("Follower")
+  expect tab.texts(css(".species [aria-pressed=true]")) == ["Stag"]
+  tab.type("Size", "74")
+  expect strides(tab) == [shortened, "two strides of 140.5 cm"]
+  tab.click("Ram")
+  tab.type("Size", "50")
+  expect strides(tab) == [shortened, "two strides of 140.5 cm"]
+}
+
+test "each animal has its own footfalls, and the stride is the herd's" {
+  tab = open_with_calf()
+  tab.type("From a walk to a gallop", "3")
+  expect readings(tab) == ["0%", "30%", "50%", "80%", "60%", "330 cm"]
+  tab.type("Left fore", "7")
+  tab.type("Time on the ground", "55")
+  tab.type("Stride", "99")
+  tab.click("Leader")
+  expect readings(tab) == ["0%", "38%", "13%", "52%", "24%", "99 cm"]
+  tab.click("Trot")
+  tab.click("Follower")
+  expect readings(tab) == ["0%", "7%", "50%", "80%", "55%", "180 cm"]
+}
+
+test "a gait that the follower already has is no step to undo, whatever the stride" {
+  tab = open_with_calf()
+  tab.type("Stride", "200")
+  tab.click("Gallop")
+  tab.click("Undo")
+  expect tab.value("Stride") == "330"
+}
+
+test "the follower's lanes are of its own stride" {
+  tab = open_with_calf()
+  for _ in 0..6 { tab.click("Step") }
+
+  // Six elevenths of the leader's stride is one eleventh of the follower's second.
+  expect number(tab, ".foot-left_hind .playhead", "d").is_near(9.1, 0.02)
+  expect tab.texts(css(".footfall.down > :first-child")) == ["Left hind"]
+  tab.click("Leader")
+  expect tab.texts(css(".footfall.down > :first-child")) == ["Left fore", "Right fore"]
 }
