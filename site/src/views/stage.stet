@@ -1,4 +1,4 @@
-// One animal, large and moving smoothly, with the buttons that play it.
+// The leader and any follower, large and moving smoothly, with the buttons that play them.
 import icons { Icon }
 import ../art/body { Body }
 import ../art/figure { Extent }
@@ -6,16 +6,41 @@ import ../art/outline { coordinates }
 import ../player
 import ../rules/gait { Foot }
 import ../rules/ground
-import ../rules/run { Run, ticks_per_stride }
+import ../rules/run { Run }
+import ../rules/runners { Runners }
 import ./beast { Beast }
 import ./landmarks { Landmarks }
 
 // The view only draws back for a large animal, so that most changes of build show at one scale.
 fn view_height(extent: Extent) -> F64 { max(240.0, max(extent.top * 1.17, extent.width() * 0.5)) }
 
-pub view Stage(run: Run, on.step) {
+// An animal can reach a dozen centimeters further between the moments that are measured, so the
+// follower stays this far back.
+const spacing = 35.0
+
+fn room_for(run: Run) -> Extent {
+  figure.extent_of(List.filled_by(8, i => figure.draw(run, i * run.period() / 8)))
+    .scaled(run.scale())
+}
+
+// The room that the animals take up together, and how far ahead of the leader the follower is.
+fn lineup(runners: Runners) -> (Extent, F64) {
+  leader = room_for(runners.leader)
+  follower = room_for(runners.follower else return (leader, 0.0))
+  x = follower.place_behind(leader, spacing)
+  (leader.joined(follower.moved(x)), x)
+}
+
+fn description(runners: Runners) -> Text {
+  leader = runners.leader.animal.species.name
+  follower = runners.follower else return "One {leader} on the move"
+  "A {leader} on the move, with a {follower.animal.species.name} behind it"
+}
+
+pub view Stage(runners: Runners, on.step) {
   var shows_bones = false
-  live extent = figure.extent_of(List.filled_by(8, i => figure.draw(run, i * ticks_per_stride / 8)))
+  live places = lineup(runners)
+  live extent = @places.0
   live height = view_height(@extent)
   live width = @height * 2.2
   live left = @extent.middle() - @width / 2.0
@@ -24,7 +49,7 @@ pub view Stage(run: Run, on.step) {
     <svg
       viewBox="{@left} {-0.89 * @height} {@width} {@height}"
       role="img"
-      aria-label="One {run.animal.species.name} on the move"
+      aria-label={description(runners)}
     >
       <circle class="sun" cx={@left + 0.84 * @width} cy={-0.64 * @height} r={0.13 * @height}/>
       <path
@@ -33,12 +58,27 @@ pub view Stage(run: Run, on.step) {
         d="M0 0V-8Q12-16 27-9T55-7T82-10T100-7V0Z"
       />
       <rect class="earth" x={@left} width={@width} height={@height}/>
-      <Prints run={run} left={@left - 10.0}/>
-      <Landmarks run={run} tick={player.tick} left={@left - 40.0} right={@left + @width + 40.0}/>
-      <g class="beast" class.faint={@shows_bones}>
-        <Beast figure={figure.draw(run, player.tick)}/>
-      </g>
-      if @shows_bones { <Bones body={Body(run, player.tick)}/> }
+      <Prints run={runners.leader} left={@left - 10.0}/>
+      if runners.follower is some(run) {
+        <g class="trail" transform="translate({@places.1} 0)">
+          <Prints run={run} left={@left - @places.1 - 10.0}/>
+        </g>
+      }
+      <Landmarks
+        run={runners.leader}
+        tick={player.tick}
+        left={@left - 40.0}
+        right={@left + @width + 40.0}
+      />
+      <g class="leader"><Runner run={runners.leader} shows_bones={@shows_bones}/></g>
+      if runners.follower is some(run) {
+        <g
+          class="follower coat-{run.animal.species.name}"
+          transform="translate({@places.1} 0) scale({run.scale()})"
+        >
+          <Runner run={run} shows_bones={@shows_bones}/>
+        </g>
+      }
     </svg>
     <div class="row">
       <button class="small play" on.click={player.toggle()}>
@@ -65,6 +105,11 @@ pub view Stage(run: Run, on.step) {
   </div>
 }
 
+view Runner(run: Run, shows_bones: Bool) {
+  <g class="beast" class.faint={shows_bones}><Beast figure={figure.draw(run, player.tick)}/></g>
+  if shows_bones { <Bones body={Body(run, player.tick)}/> }
+}
+
 view Prints(run: Run, left: F64) {
   for foot in Foot.all {
     for age, x in ground.prints_behind(run, foot, player.tick, left) key age {
@@ -73,7 +118,7 @@ view Prints(run: Run, left: F64) {
         class.latest={age == 0}
         cx={x}
         cy={if foot.is_near { 3.0 } else { 1.5 }}
-        rx="6.5"
+        rx={6.5 * run.scale()}
         ry="1.8"
       />
     }

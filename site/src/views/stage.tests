@@ -1,6 +1,12 @@
 import test_tabs { BrowserTab, css, open_blank_tab, wait }
-import ../helpers { number, numbers, open_paused }
-import ../tracing { of_class, shapes_in }
+import ../helpers { number, numbers, open_design, open_paused, open_with_calf }
+import ../rules/animal { Animal }
+import ../rules/design { Design, Follower }
+import ../rules/drum { Drum }
+import ../rules/gait { Gait }
+import ../rules/point { Point }
+import ../rules/run { Tick }
+import ../tracing { joined, of_class, shapes_in, shapes_of }
 
 with test_tabs
 
@@ -73,6 +79,104 @@ test "each hoof that's down stands on its print, and the grass goes by with it" 
   }
 
   expect times_planted == 24
+}
+
+// The joints of one of the follower's bones, in centimeters of the stage.
+fn followers_joints(tab: BrowserTab, bones: Str) -> List<Point> {
+  path = tab.attribute(css(".stage .follower .bones.{bones}"), "d") else panic("no bones")
+  shapes_of(path, tab.attribute(css(".stage .follower"), "transform") else "")[0].points
+}
+
+test "the follower's bones have its size, and its hooves stand on its own prints" {
+  set_time_limit(120s)
+  tab = open_with_calf()
+  tab.click("Bones")
+  expect tab.count(css(".stage .leader .bones")) == 5
+  var times_planted = 0
+  for _ in 1..=11 {
+    tab.click("Step")
+    spine = followers_joints(tab, "spine")
+    expect (spine[1] - spine[0]).length().is_near(57.0, 0.15)
+    for foot in Foot.all {
+      joints = followers_joints(tab, "foot-{foot.name}")
+      for at, share in [0.18, 0.18, 0.32, 0.32] {
+        expect (joints[at + 1] - joints[at]).length().is_near(share * 72.0, 0.15)
+      }
+
+      if joints[4].y != 0.0 { continue }
+      times_planted += 1
+      print = number(tab, ".trail .print.latest.foot-{foot.name}", "cx")
+      expect joints[4].x.is_near(number(tab, ".trail", "transform") + print, 0.06)
+    }
+  }
+
+  expect times_planted == 11
+}
+
+test "both animals' prints move with one ground, at any speed" {
+  tab = open_with_calf()
+  if each(false, true) { tab.click("Slow") }
+  prints = [".stage > svg > .latest.foot-left_hind", ".trail .latest.foot-left_hind"]
+  before = prints.map(print => number(tab, print, "cx"))
+  tab.click("Play")
+  wait(200ms)
+  moved = [0, 1].map(i => before[i] - number(tab, prints[i], "cx"))
+  expect moved[0] > 12.0 and moved[1].is_near(moved[0], 1e-9)
+}
+
+test "at any moment, both animals are whole and apart" (
+  design: Design,
+  follower: Follower,
+  tick: Tick,
+) {
+  runners = Runners(Design { ..design, follower })
+  run = runners.run_of(:follower)
+  (extent, x) = lineup(runners)
+  ahead = figure.extent_of([figure.draw(runners.leader, tick)])
+  behind = figure.extent_of([figure.draw(run, tick)]).scaled(run.scale()).moved(x)
+  expect behind.right + 10.0 < ahead.left
+
+  (half_width, sky) = (1.1 * view_height(extent), 0.89 * view_height(extent))
+  expect extent.middle() - half_width < behind.left and ahead.right < extent.middle() + half_width
+  expect max(ahead.top, behind.top) < sky
+}
+
+test "a huge giraffe and a small ram are both whole on the stage, and apart" {
+  set_time_limit(120s)
+  giraffe = Animal { ..Animal(:giraffe), neck: 140, horns: :antlers, horn_length: 100 }
+  tab = open_design(Design {
+    animal: Animal { ..Animal(:ram), legs: 70 },
+    follower: Follower { ..Design {}.calf(), animal: giraffe, size: 100 },
+    drum: Drum { slots: 8 },
+  })
+
+  frame = numbers(tab, ".stage > svg", "viewBox")
+  for _ in 0..7 {
+    tab.click("Step")
+    ahead = joined(shapes_in(tab, ".stage .leader"))
+    behind = joined(shapes_in(tab, ".stage .follower.coat-giraffe"))
+    expect frame[0]
+      < behind.left()
+      < behind.right()
+      < ahead.left()
+      < ahead.right()
+      < frame[0] + frame[2]
+    expect frame[1] < behind.top() < ahead.top()
+  }
+}
+
+test "the ground and the prints reach the edge of the widest stage, at the shortest stride" {
+  longest = Animal { ..Animal(:bison), legs: 160, back: 160, neck: 140, horn_length: 100 }
+  tab = open_design(Design {
+    animal: longest,
+    gait: Gait { ..Design {}.gait, wanted_stride: 60 },
+    follower: Follower { ..Design {}.calf(), animal: longest, size: 100 },
+  })
+
+  edge = number(tab, ".stage > svg", "viewBox")
+  oldest_print = ".stage > svg > .foot-left_hind:has(+ .foot-left_fore)"
+  expect number(tab, oldest_print, "cx") < edge + 60.0
+  expect number(tab, ".trail + .landmark-tuft", "transform") < edge + 60.0
 }
 
 test "the page starts paused for someone who has asked for less motion" {
