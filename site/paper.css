@@ -20,6 +20,7 @@
     border-top: 1px solid var(--border);
   }
   .print-panel ol { display: grid; gap: 0.4rem; padding-inline-start: 1.2rem }
+  .sheets [role="tablist"] { flex-wrap: wrap; row-gap: 0 }
   .printout { padding: 3%; border-radius: 2px; background: white; box-shadow: 0 1px 3px #0003, 0 8px 24px #0001 }
   .printout:not(.shown) { display: none }
   .paper { width: 100%; height: auto }

@@ -91,16 +91,24 @@ pub fn Gait.is_down(self, foot: Foot, percent: Landing) -> Bool {
   (percent - @landing(foot)).floor_mod(100) < @stance
 }
 
-// The parts of a stride for which a foot is down, each as its start and its end. There are two if
-// the foot is still down when the next stride begins.
-pub fn Gait.stance_spans(self, foot: Foot) -> List<(Int, Int)> {
-  claim every percent: Landing {
-    @is_down(foot, percent) == any span in result { span.0 <= percent < span.1 }
+// How many strides an animal takes in each of the herd's.
+pub type Strides = Int where 1 <= it <= 2
+
+// The parts of some strides for which a foot is down, each as its start and its end. There's one
+// more if the foot is still down when the next stride begins.
+pub fn Gait.stance_spans(self, foot: Foot, strides: Strides = 1) -> List<(Int, Int)> {
+  claim every percent in 0..100 * strides {
+    @is_down(foot, percent % 100) == any span in result { span.0 <= percent < span.1 }
   }
 
   start: Int = @landing(foot)
   end = start + @stance
-  if end <= 100 { [(start, end)] } else { [(0, end - 100), (start, 100)] }
+  match (strides, end > 100) {
+    (1, false) => [(start, end)]
+    (1, true) => [(0, end - 100), (start, 100)]
+    (_, false) => [(start, end), (start + 100, end + 100)]
+    (_, true) => [(0, end - 100), (start, end), (start + 100, 200)]
+  }
 }
 
 // For what percentage of a stride no foot is down.

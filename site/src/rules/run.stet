@@ -5,7 +5,7 @@
 // each tick, and rounding can never make a foot slip. An animal that takes two strides to keep up
 // has half as many ticks for each.
 import ./animal { Animal, AnimalSize, Length, full_size }
-import ./gait { Foot, Gait, Stance, Stride }
+import ./gait { Foot, Gait, Stance, Stride, Strides }
 
 pub const ticks_per_stride = 10_000
 pub const micrometers_per_cm = 10_000
@@ -15,9 +15,6 @@ pub type Tick = Int where 0 <= it < ticks_per_stride
 // How much ground a planted foot can sweep, as a percentage of its leg's length. At each end of
 // such a sweep, with the body at the top of its bounce, the leg is all but straight.
 const sweep_percent = 75
-
-// How many strides an animal takes in each of the herd's.
-pub type Strides = Int where 1 <= it <= 2
 
 // This has its own three quarters, so that a slip in `sweep_percent` can't change the rule too.
 pub spec fn is_within_reach(

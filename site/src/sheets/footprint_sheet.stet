@@ -1,5 +1,7 @@
-// A chart of where the feet land, and when.
-import ../art/strip { Strip, tick_of }
+// A chart of where one animal's feet land, and when.
+import ../art/strip { Poses, tick_of }
+import ../rules/design { Role }
+import ../rules/drum { Drum }
 import ../rules/gait { Foot }
 import ../rules/ground
 import ../rules/run { Run, ticks_per_stride }
@@ -10,15 +12,13 @@ import ./paper { Paper }
 const left = 24.0
 const width = 222.0
 
-pub view FootprintSheet(strip: Strip) {
-  live gait = strip.leader.run.gait
+pub view FootprintSheet(poses: Poses, role: Role, drum: Drum) {
+  live gait = poses.run.gait
+  live whose = if role == :leader { poses.run.animal.species.label } else { "The follower's" }
 
-  <Paper
-    title="{strip.leader.run.animal.species.label} tracks"
-    note="{wording.gait_name(@gait)}, {wording.flight(@gait)}."
-  >
-    <g transform="translate({left} 52)"><Track run={strip.leader.run}/></g>
-    <g transform="translate({left} 136)"><Timing strip={strip}/></g>
+  <Paper title="{@whose} tracks" note="{wording.gait_name(@gait)}, {wording.flight(@gait)}.">
+    <g transform="translate({left} 52)"><Track run={poses.run} role={role}/></g>
+    <g transform="translate({left} 136)"><Timing poses={poses} role={role} drum={drum}/></g>
   </Paper>
 }
 
@@ -33,18 +33,22 @@ table line_of(foot: Foot) -> F64 {
 const cloven_hoof = "M-3.5-.4Q-4.5-4-1-3.4T4.5-.6ZM-3.5 .4Q-4.5 4-1 3.4T4.5 .6Z"
 const whole_hoof = "M-3.5-2.6C6.5-7.5 6.5 7.5-3.5 2.6V1.2L0 0L-3.5-1.2Z"
 
-view Track(run: Run) {
-  // It shows at least two strides.
+view Track(run: Run, role: Role) {
+  // It shows at least two of the herd's strides, so both animals' charts have one scale.
   live meters = (2 * run.stride).ceil_div(100)
   live scale = width / F64(100 * @meters)
-  live stride = F64(run.stride) * @scale
+  live stride = run.own_stride() * @scale
   live hoof = if run.animal.species == :horse { whole_hoof } else { cloven_hoof }
 
   <rect class="sky" x="-6" y="-23" width={width + 12.0} height="46" rx="2"/>
   <path class="cut bracket" d="M 0 -24 v -3 h {@stride} v 3"/>
   <text class="stride" y="-29">
-    "One stride is {run.stride} cm"
-    if run.is_shortened() { ", shortened from {run.gait.wanted_stride} cm" }
+    "One stride is {wording.length(run.own_stride())}"
+    if role == :follower {
+      if run.strides == 1 { ", the same as the leader's" } else { ", half of the leader's" }
+    } else if run.is_shortened() {
+      ", shortened from {run.gait.wanted_stride} cm"
+    }
   </text>
   for foot in Foot.all {
     <g class="track foot-{foot.name}" transform="translate(0 {line_of(foot)})">
@@ -64,26 +68,26 @@ view Track(run: Run) {
   }
 }
 
-// Each drawing stands over its moment in the stride.
-view Timing(strip: Strip) {
-  live scale = min(
-    width / F64(strip.leader.figures.size) / strip.leader.extent.width(),
-    25.0 / strip.leader.extent.top,
-  )
+// Each drawing stands over its moment in the herd's stride.
+view Timing(poses: Poses, role: Role, drum: Drum) {
+  live scale = min(width / F64(drum.drawings()) / poses.extent.width(), 25.0 / poses.extent.top)
 
   <text class="title" x={1.0 - left} y="-36">"Which feet are down in each drawing"</text>
   for row, foot in Foot.all key row {
     <g class="timing foot-{foot.name}" transform="translate(0 {10 * row})">
       <text x={1.0 - left} y="5.2">{foot.label}</text>
       <rect class="sky" width={width} height="8"/>
-      <g transform="scale({width / 100.0} 0.8)">
-        <StanceBars gait={strip.leader.run.gait} foot={foot}/>
+      <g transform="scale({width / F64(100 * poses.run.strides)} 0.8)">
+        <StanceBars gait={poses.run.gait} foot={foot} strides={poses.run.strides}/>
       </g>
     </g>
   }
-  for drawing in 0..strip.leader.figures.size {
-    x = width * F64(tick_of(strip.drum, drawing)) / F64(ticks_per_stride)
-    <use href="#figure-{drawing}" transform="translate({x} -5) scale({@scale})"/>
+  for drawing in 0..drum.drawings() {
+    x = width * F64(tick_of(drum, drawing)) / F64(ticks_per_stride)
+    <use
+      href="#{if role == :leader { "figure" } else { "follower" }}-{drawing}"
+      transform="translate({x} -5) scale({@scale})"
+    />
     <path class="cut" d="M {x} -3 v 44"/>
     <text class="centered" x={x} y="45.5">"{drawing + 1}"</text>
   }

@@ -1,17 +1,18 @@
 import test_tabs { BrowserTab, css, role }
-import ../helpers { number, numbers, open_design, open_paused }
-import ../rules/design { Design }
+import ../helpers { number, numbers, open_design, open_paused, open_with_calf }
+import ../rules/design { Design, Follower }
 import ../rules/drum { Drum, Spin }
 import ../rules/gait { Gait }
-import ../tracing { of_class, shapes_in }
+import ../tracing { Shape, of_class, shapes_in }
 
 with test_tabs
 
 // A foot's prints in whole centimeters, as they'd be read off the chart's own ruler.
 fn prints(tab: BrowserTab, foot: Foot) -> List<Int> {
-  meter = (tab.attribute(css(".meter", text: "1 m"), "x") else "").to_float() else panic("no ruler")
-  List.filled_by(tab.count(css(".track.foot-{foot.name} path")), i => {
-    x = number(tab, ".track.foot-{foot.name} path:nth-of-type({i + 1})", "transform")
+  mark = tab.attribute(css(".shown .meter", text: "1 m"), "x") else ""
+  meter = mark.to_float() else panic("no ruler")
+  List.filled_by(tab.count(css(".shown .track.foot-{foot.name} path")), i => {
+    x = number(tab, ".shown .track.foot-{foot.name} path:nth-of-type({i + 1})", "transform")
     (100.0 * x / meter).round().to_int_clamped()
   })
 }
@@ -72,7 +73,12 @@ test "a drawing's line crosses the bars of just the feet that it has on the grou
   (spin, count) = each((Spin.clockwise, 10), (Spin.counterclockwise, 8))
   tab = open_design(Design { gait: limp, drum: Drum { slots: 9, spin } })
   tab.click(role(:tab, "Footprints"))
-  sheet = shapes_in(tab, ".printout-footprints .paper")
+  _ = drawings_with_each_foot_down(shapes_in(tab, ".printout-footprints .paper"), count)
+}
+
+// Their numerals, by the bars that their lines cross, which have to agree with their hooves.
+fn drawings_with_each_foot_down(sheet: [Shape], count: Int) -> List<List<Int>> {
+  var numerals = List.filled(4, List<Int>())
 
   // Each figure has four hooves and an eye.
   black = of_class(sheet, "ink-black")
@@ -84,8 +90,49 @@ test "a drawing's line crosses the bars of just the feet that it has on the grou
     for i, foot in Foot.all {
       hoof = black[5 * drawing + i]
       bars = of_class(of_class(sheet, "stance"), "foot-{foot.name}")
-      expect bars.any(bar => bar.left() <= x < bar.right())
-        == hoof.bottom().is_near(hoof.origin.y, 1e-6)
+      is_down = bars.any(bar => bar.left() <= x < bar.right())
+      expect is_down == hoof.bottom().is_near(hoof.origin.y, 1e-6)
+      if is_down { numerals[i].push(drawing + 1) }
     }
   }
+
+  numerals
+}
+
+test "the follower's chart has which of its feet are down in each of the strip's drawings" {
+  set_time_limit(120s)
+  tab = open_with_calf()
+  tab.click("Follower's footprints")
+  expect drawings_with_each_foot_down(shapes_in(tab, ".shown .paper"), 11)
+    == [[1, 2, 7], [4, 9], [2, 3, 8], [4, 5, 10]]
+}
+
+test "a follower's foot can be down from one of its strides into the next" {
+  set_time_limit(120s)
+  follower = Follower { ..Design {}.calf(), timing: limp.timing() }
+  tab = open_design(Design { follower, drum: Drum { slots: 9, spin: :clockwise } })
+  tab.click("Follower's footprints")
+
+  // The drawings are 20% of its stride apart.
+  expect drawings_with_each_foot_down(shapes_in(tab, ".shown .paper"), 10)
+    == [[1, 6], [2, 3, 7, 8], [4, 9], [1, 2, 6, 7]]
+}
+
+test "the follower's prints are to the leader's scale, and half as far apart if it takes two strides" {
+  tab = open_with_calf()
+  tab.click("Follower's footprints")
+  expect tab.texts(css(".shown .stride")) == ["One stride is 165 cm, half of the leader's"]
+  expect prints(tab, :left_hind) == [0, 165, 330, 495, 660]
+
+  // A forefoot lands 38% of a stride later, and a back of 57 cm further on.
+  expect prints(tab, :left_fore) == [120, 285, 450, 615]
+
+  second = ".track.foot-left_hind path:nth-of-type(2)"
+  leaders = number(tab, ".printout-footprints {second}", "transform")
+  expect number(tab, ".shown {second}", "transform").is_near(leaders / 2.0, 1e-9)
+  expect numbers(tab, ".shown .bracket", "d")[3].is_near(leaders / 2.0, 1e-9)
+
+  tab.type("Size", "88")
+  expect tab.texts(css(".shown .stride")) == ["One stride is 330 cm, the same as the leader's"]
+  expect number(tab, ".shown {second}", "transform") == leaders
 }

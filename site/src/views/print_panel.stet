@@ -14,6 +14,7 @@ table Sheet  | label: Str {
   more_wall  | "More wall"
   base       | "Base"
   footprints | "Footprints"
+  follower   | "Follower's footprints"
 }
 
 // The focus comes too, and waits on the heading, so that the next Tab reaches the Print button.
@@ -23,14 +24,16 @@ pub fn go_to_sheets() {
 }
 
 pub view PrintPanel(strip: Strip) {
-  var shown = Sheet.strip
+  var chosen = Sheet.strip
   var is_inked = true
+  live sheets = Sheet.all.filter(sheet => sheet != :follower or strip.follower is not none)
+  live shown = if @sheets.has(@chosen) { @chosen } else { Sheet.footprints }
 
   <section class="print-panel" id="print">
     <div class="panel">
       <h2 id="print-heading" tabindex="-1">"Print it and spin it"</h2>
       <button class="primary" on.click={Window.print()}>
-        <Icon name={icons.printer}/> "Print {Sheet.all.size.with_noun("sheet", "sheets")}"
+        <Icon name={icons.printer}/> "Print {@sheets.size.with_noun("sheet", "sheets")}"
       </button>
       <p class="muted">
         "Use A4 or Letter, on its side, at actual size. The wall and the base need thin card."
@@ -47,21 +50,24 @@ pub view PrintPanel(strip: Strip) {
       <tabs.Tabs
         id="sheets"
         aria-label="Sheets"
-        items={Sheet.all}
+        items={@sheets}
         selected={@shown}
-        on.select={@shown = value}
+        on.select={@chosen = value}
       >
         view label(sheet) { {sheet.label} }
       </tabs.Tabs>
       <tabs.Panel id="sheets">
-        for sheet in Sheet.all {
+        for sheet in @sheets {
           <div class="printout printout-{sheet.name}" class.shown={sheet == @shown}>
             match sheet {
               :strip => <StripSheet strip={strip}/>
               :wall => <FirstWallSheet drum={strip.drum} is_inked={@is_inked}/>
               :more_wall => <SecondWallSheet drum={strip.drum} is_inked={@is_inked}/>
               :base => <BaseSheet drum={strip.drum}/>
-              :footprints => <FootprintSheet strip={strip}/>
+              :footprints => <FootprintSheet poses={strip.leader} role={:leader} drum={strip.drum}/>
+              :follower => if strip.follower is some(follower) {
+                <FootprintSheet poses={follower.poses} role={:follower} drum={strip.drum}/>
+              }
             }
           </div>
         }

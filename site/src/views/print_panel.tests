@@ -1,5 +1,5 @@
 import test_tabs { BoundingBox, css }
-import ../helpers { open_paused }
+import ../helpers { open_paused, open_with_calf }
 import ../tracing { Shape, joined, of_class, shapes_in }
 
 with test_tabs
@@ -7,21 +7,45 @@ with test_tabs
 const pixels_per_mm = 96.0 / 25.4
 
 test "a printout has only the sheets, at their true size, even from a phone" {
-  tab = open_paused()
+  set_time_limit(120s)
+  count = each(5, 6)
+  tab = if count == 5 { open_paused() } else { open_with_calf() }
+  expect tab.is_visible("Print {count} sheets")
   tab.resize(each(390, 1280), 800)
   tab.set_printing(true)
   expect not tab.is_visible("Play")
     and not tab.is_visible(css("h1"))
     and not tab.is_visible(css("h2"))
   boxes = tab.bounding_boxes(css(".paper"))
-  expect boxes.size == 5
+  expect boxes.size == count
 
-  // Any space around the sheets would spill onto a sixth page.
-  expect tab.bounding_box(css("html")).height.is_near(5.0 * 186.0 * pixels_per_mm, 1.0)
+  // Any space around the sheets would spill onto another page.
+  expect tab.bounding_box(css("html")).height.is_near(F64(count) * 186.0 * pixels_per_mm, 1.0)
   for box in boxes {
     expect box.width.is_near(255.0 * pixels_per_mm, 0.1)
       and box.height.is_near(186.0 * pixels_per_mm, 0.1)
   }
+}
+
+test "the follower's sheet goes when it does, and the leader's chart is shown in its place" {
+  tab = open_with_calf()
+  tab.click("Follower's footprints")
+  tab.click("Remove the follower")
+  expect tab.count(css("[role=tab]")) == 5 and tab.is_visible("Print 5 sheets")
+  expect tab.texts(css("[role=tab][aria-selected=true]")) == ["Footprints"]
+  expect tab.count(css(".printout-footprints.shown")) == 1
+}
+
+test "a follower changes nothing on the drum's sheets, or in the order of the drawings" {
+  set_time_limit(120s)
+  tab = open_paused()
+  tab.click("Clockwise")
+  parts = ["wall", "more_wall", "base"].map(sheet => ".printout-{sheet} .paper")
+  (traced, numerals) = (parts.map(part => shapes_in(tab, part)), tab.texts(css(".numeral")))
+  tab.click("Add a follower")
+  tab.click("Walk")
+  expect parts.map(part => shapes_in(tab, part)) == traced
+  expect tab.texts(css(".numeral")) == numerals and numerals.size == 13
 }
 
 // Whether a shape, which is in millimeters from the corner of `frame`, has a box's four edges.

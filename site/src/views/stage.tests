@@ -219,13 +219,42 @@ test "the focus stays in sight at every stop, both ways, in a window of any shap
   }
 }
 
+test "the keyboard reaches the follower's controls, and they stay in sight" {
+  set_time_limit(120s)
+  (width, height) = each((360, 640), (1280, 720))
+  tab = open_with_calf()
+  tab.resize(width, height)
+  tab.focus("Legs")
+  for stop in [
+    "Size",
+    "Giraffe",
+    "Horse",
+    "Bison",
+    "Ram",
+    "Stag",
+    "Gazelle",
+    "Remove the follower",
+    "Follower",
+    "Leader",
+  ] {
+    tab.press("shift+tab")
+    expect tab.is_focused(stop) and is_focus_in_sight(tab, height)
+  }
+
+  tab.press("enter")
+  expect tab.value("Horns") == "70" and tab.is_focused("Leader") and is_focus_in_sight(tab, height)
+}
+
 test "no button scrolls the page away from the focus" {
   set_time_limit(120s)
   (width, height) = each((390, 800), (1280, 800))
   tab = open_paused()
   tab.resize(width, height)
-  tab.focus("Copy link")
-  while not tab.is_focused("Print 5 sheets") {
+
+  // "See the sheets" skips the panels, so the second way starts after it, and adds a follower.
+  (first, last) = each(("Copy link", "Print 5 sheets"), ("Play", "Print 6 sheets"))
+  tab.focus(first)
+  while tab.count(css(".print-panel .primary:focus")) == 0 {
     // Play is left alone, since a moving page is slow to test.
     if tab.count(css("button:focus:not(.play)")) > 0 {
       tab.press("enter")
@@ -234,4 +263,6 @@ test "no button scrolls the page away from the focus" {
 
     tab.press("tab")
   }
+
+  expect tab.is_focused(last)
 }
