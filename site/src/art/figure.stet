@@ -4,7 +4,7 @@ import ../rules/run { Run, Tick }
 import ./body { Body }
 import ./coats
 import ./horns { horn }
-import ./outline { Outline, triangles_round }
+import ./outline { Outline, bottom_and_top, triangles_round }
 
 // The style sheet gives each species a color for each ink.
 pub type Ink = coat | shade | pale | dark | horn | black
@@ -117,6 +117,19 @@ pub fn extent_of(figures: [Figure]) -> Extent {
   }
 
   extent
+}
+
+// From a figure's lowest point to its highest, whether or not it's on the ground.
+pub fn height_of(figure: [Layer]) -> F64 {
+  var bottom = F64.infinity(), top = -F64.infinity()
+  for layer in figure {
+    for outline in layer.outlines {
+      (low, high) = bottom_and_top(outline)
+      (bottom, top) = (min(bottom, low), max(top, high))
+    }
+  }
+
+  top - bottom
 }
 
 // Small extents that cover the figures' curves between them, and little else.

@@ -95,6 +95,22 @@ pub fn triangles_round(corners: [Point]) -> List<(Point, Point, Point)> {
   triangles
 }
 
+// The lowest and the highest that a rounded outline goes, which is short of its corners.
+pub fn bottom_and_top(corners: [Point]) -> (F64, F64) {
+  var bottom = F64.infinity(), top = -F64.infinity()
+  for i, corner in corners {
+    start = (corners[(i + corners.size - 1) % corners.size].y + corner.y) / 2.0
+    end = (corner.y + corners[(i + 1) % corners.size].y) / 2.0
+
+    // A curve only goes beyond its ends if both are on one side of its corner.
+    (a, b) = (start - corner.y, end - corner.y)
+    turn = if a * b > 0.0 { corner.y + a * b / (a + b) } else { end }
+    (bottom, top) = (min(bottom, min(turn, end)), max(top, max(turn, end)))
+  }
+
+  (bottom, top)
+}
+
 // One SVG path that fills all the outlines. They're all drawn the same way round, or else they'd
 // leave holes where they overlap.
 pub fn path_of(outlines: [Outline]) -> Text {

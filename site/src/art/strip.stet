@@ -117,3 +117,10 @@ pub fn Strip.new(runners: Runners, drum: Drum) -> Strip {
 }
 
 pub fn Strip.length(self) -> F64 { @cell_width * F64(@drum.drawings()) }
+
+// The height on paper of the leader's tallest drawing.
+pub fn Strip.leaders_height(self) -> F64 {
+  tallest =
+    @leader.figures.map(layers => figure.height_of(layers)).max() else panic("a strip has drawings")
+  tallest * @layout.scale
+}

@@ -215,6 +215,16 @@ fn expect_a_follower_behind(film: [Cell], follower: Follower) {
   }
 }
 
+fn tallest_leader(ring: [Cell]) -> F64 {
+  ring.map(cell => joined(cell.animal(:leader).map(flattened)).height()).max()
+    else panic("it's empty")
+}
+
+fn panels_height(tab: BrowserTab) -> F64 {
+  tab.texts(css(".drum-panel .height strong"))[0].replace(" mm", "").to_float()
+    else panic("no height")
+}
+
 fn expect_a_running_herd(design: Design) { expect_a_strip_for(design, open_design(design)) }
 
 fn expect_a_strip_for(design: Design, tab: BrowserTab) {
@@ -223,6 +233,9 @@ fn expect_a_strip_for(design: Design, tab: BrowserTab) {
   expect gaps(film).filter(gap => gap < 0.5) == []
   expect film[0].animal(:distant)[0].scale >= film[0].animal(:leader)[0].scale / 5.0
   expect_ground_to_keep_pace(film, design)
+
+  // A tracing only samples each curve, so it can be a little short.
+  expect (panels_height(tab) - tallest_leader(film)).abs() <= 0.52
   if design.follower is some(follower) { expect_a_follower_behind(film, follower) }
   for runner in Runner.all {
     if runner == :follower and design.follower is none {
@@ -346,8 +359,7 @@ test "a near animal that has room fills its cell" {
   (species, tallest) = each(("Stag", 36.4), ("Ram", 25.1))
   tab = open_paused()
   tab.click(species)
-  heights = cut_out(tab).map(cell => joined(cell.animal(:leader).map(flattened)).height())
-  expect (heights.max() else 0.0).is_near(tallest, 0.2)
+  expect tallest_leader(cut_out(tab)).is_near(tallest, 0.2)
 }
 
 fn random_design(seed: Int) -> Design {
@@ -407,6 +419,8 @@ test "a calf takes two strides to its leader's one, and the grass goes by with b
   })
 
   expect film.size == 11 and numerals == ["1 2 7", "4 9", "2 3 8", "4 5 10"]
+
+  expect tallest_leader(film) >= 18.0
 
   // From drawing 1 to drawing 2, the left hind hooves and a tuft all go back by 30 cm.
   places = film[..2].map(cell => [

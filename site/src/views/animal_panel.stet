@@ -132,7 +132,7 @@ view Roles(edit design: Design, edit role: Role) {
 fn true_size(follower: Follower) -> Text {
   legs = wording.length(F64(follower.animal.legs * follower.size) / 100.0)
   back = wording.length(F64(follower.animal.back * follower.size) / 100.0)
-  "At this size, it has legs of {legs} and a back of {back}."
+  "Legs of {legs}, and a back of {back}"
 }
 
 view Portrait(species: Species) {

@@ -38,7 +38,7 @@ test "a follower starts as the leader's hornless calf, and is the one that's sho
   tab.click("Add a follower")
   expect chosen(tab) == ["Follower", "Stag"] and not tab.is_visible("Add a follower")
   expect readings(tab) == ["60%", "120 cm", "95 cm", "33 cm", "45%", "15%", "0 cm"]
-  expect tab.texts(css(".true-size")) == ["At this size, it has legs of 72 cm and a back of 57 cm."]
+  expect tab.texts(css(".true-size")) == ["Legs of 72 cm, and a back of 57 cm"]
   expect (number(tab, "[aria-label=Size]", "min"), number(tab, "[aria-label=Size]", "max"))
     == (50.0, 100.0)
 }
@@ -62,8 +62,7 @@ test "each animal keeps its own build, and a species keeps the follower's size" 
   tab.click("Follower")
   expect readings(tab) == ["55%", "101 cm", "72 cm", "26 cm", "1%", "2%", "50 cm"]
   expect chosen(tab) == ["Follower", "Horse", "Curl"]
-  expect tab.texts(css(".true-size"))
-    == ["At this size, it has legs of 55.5 cm and a back of 39.6 cm."]
+  expect tab.texts(css(".true-size")) == ["Legs of 55.5 cm, and a back of 39.6 cm"]
 }
 
 test "once the follower has gone, the controls are the leader's, and the focus stays put" {

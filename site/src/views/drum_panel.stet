@@ -59,6 +59,11 @@ pub view DrumPanel(edit drum: Drum, strip: Strip) {
           @drum
         )}
       </p>
+      <p class="height muted">
+        "On paper, the {if strip.follower is none { "near animal" } else { "leader" }}'s tallest drawing is "
+        <strong>"{strip.leaders_height().to_fixed(0)} mm"</strong>
+        " high."
+      </p>
     </div>
   </section>
 }

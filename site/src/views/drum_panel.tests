@@ -20,6 +20,13 @@ test "the page chooses the count of drawings, and says why" {
   expect tab.count(css(".herd use")) == 8 and tab.count(css(".drum .slot")) == 8
 }
 
+test "the panel gives the height of the leader's tallest drawing" {
+  tab = open_paused()
+  expect tab.texts(css(".height")) == ["On paper, the near animal's tallest drawing is 36 mm high."]
+  tab.click("Add a follower")
+  expect tab.texts(css(".height")) == ["On paper, the leader's tallest drawing is 23 mm high."]
+}
+
 fn place(tab: BrowserTab, drawing: Int) -> F64 {
   number(tab, ".herd use[href='#drawing-{drawing}']", "x")
 }
