@@ -105,9 +105,25 @@ fn Cell.least_scale(self) -> F64 {
   0.81 * filling_scale(@width, @height, @nose_to_tail, @extent.top)
 }
 
+// Whether animals of this length, nose to tail, have four fifths of the size that fills a cell.
+pub spec fn is_large_enough(width: F64, height: F64, length: F64, top: F64, scale: F64) -> Bool {
+  0.8 * min((width - 1.5) / length, (height - 5.25) / top) <= scale
+}
+
 // The centimeters of bare ground that keep two near animals apart, even at their least scale.
 pub fn spacing(width: F64, height: F64, nose_to_tail: F64, top: F64) -> F64 {
   gap / (0.8 * filling_scale(width, height, nose_to_tail, top))
+}
+
+pub proof fn spacing_is_enough(cell: Cell, behind: Extent, scale: F64) {
+  require -1000.0 <= behind.right <= 1000.0, scale <= 1.0
+  require is_large_enough(cell.width, cell.height, cell.nose_to_tail, cell.extent.top, scale)
+
+  spec bare = spacing(cell.width, cell.height, cell.nose_to_tail, cell.extent.top)
+  spec x = behind.place_behind(cell.leader, bare)
+  claim (cell.leader.left - (x + behind.right)) * scale >= 0.55
+
+  prove 0.5 <= bare <= 80.0 and bare * scale >= 0.559
 }
 
 // The horizon is about level with the leader's back, unless it has to be higher.
@@ -205,10 +221,8 @@ pub fn Layout.new(cell: Cell) -> Layout {
   claim keeps_apart(cell, result)
   claim is_inside(cell, cell.extent, 0.0, 4.5, result.scale)
   claim is_inside(cell, cell.leader, result.distant_x, result.horizon, result.distant_scale)
-
-  // The near animals are at most a fifth smaller than those that would fill the cell, nose to tail.
-  spec filling = min((cell.width - 1.5) / cell.nose_to_tail, (cell.height - 5.25) / cell.extent.top)
-  claim 0.8 * filling <= result.scale
+  claim is_large_enough(cell.width, cell.height, cell.nose_to_tail, cell.extent.top, result.scale)
+  claim result.scale <= 1.0
   claim result.scale / 5.0 <= result.distant_scale
 
   // The distant animal gives way first, and the near ones only if that isn't enough.

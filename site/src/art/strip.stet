@@ -4,10 +4,11 @@ import ../rules/measures { Measures, millimeters }
 import ../rules/run { Run, Tick, ticks_per_stride }
 import ../rules/runners { Runners }
 import ./figure { Extent, Figure }
-import ./layout { Cell, Layout, keeps_apart }
+import ./layout { Cell, Layout, is_large_enough, keeps_apart }
 
 // One animal in each of the drawings. The figures are at full size, and `extent` is at its own.
 pub data Poses { run: Run, figures: List<Figure>, extent: Extent }
+  where -1000.0 <= extent.left <= 0.0 <= extent.right <= 1000.0 and 0.0 <= extent.top <= 1000.0
 
 // The middle of the follower's back is `x` centimeters ahead of the leader's, which is negative.
 pub data Following { poses: Poses, x: F64 }
@@ -30,6 +31,21 @@ pub type Strip {
   claim @height == millimeters(Measures(@drum).strip_height)
   // The distant animal is apart from the near ones, whichever of the figures each of them is.
   claim keeps_apart(cell_for(@cell_width, @height, @leader, @follower), @layout)
+  // The follower is on the leader's ground, and wholly behind it.
+  claim if @follower is some(Following { poses, x }) {
+    poses.run.stride == @leader.run.stride
+      and (@leader.extent.left - (x + poses.extent.right)) * @layout.scale >= 0.55
+  }
+  // The pair is large enough for its own length, which leaves out the ground between the two.
+  claim if @follower is some(Following { poses, .. }) {
+    is_large_enough(
+      @cell_width,
+      @height,
+      @leader.extent.width() + poses.extent.width(),
+      max(@leader.extent.top, poses.extent.top),
+      @layout.scale,
+    )
+  }
 
 spec fn has_each_moment(poses: Poses, drum: Drum) -> Bool {
   poses.figures.size == drum.drawings() and every drawing in 0..poses.figures.size {
@@ -83,6 +99,15 @@ fn Following.new(take poses: Poses, ahead: Extent, width: F64, height: F64) -> F
 }
 
 fn cell_for(width: F64, height: F64, leader: Poses, follower: Following?) -> Cell {
+  // It leaves out no piece of either animal.
+  claim result.width == width and result.height == height and result.leader == leader.extent
+  claim every piece in figure.pieces_of(leader.figures) { result.pieces.has(piece) }
+  claim if follower is some(Following { poses, x }) {
+    every piece in figure.pieces_of(poses.figures) {
+      result.pieces.has(piece.scaled(poses.run.scale()).moved(x))
+    }
+  }
+
   var extent = leader.extent, nose_to_tail = leader.extent.width()
   var pieces = figure.pieces_of(leader.figures)
   if follower is some(Following { poses, x }) {
@@ -113,7 +138,12 @@ pub fn Strip.new(runners: Runners, drum: Drum) -> Strip {
   follower =
     runners.follower.map(run => Following(Poses(run, drum), leader.extent, cell_width, height))
   cell = cell_for(cell_width, height, leader, follower)
-  Strip { drum, leader, follower, extent: cell.extent, cell_width, height, layout: Layout(cell) }
+  arranged = Layout(cell)
+  if follower is some(behind) {
+    proof layout.spacing_is_enough(cell, behind.poses.extent, arranged.scale)
+  }
+
+  Strip { drum, leader, follower, extent: cell.extent, cell_width, height, layout: arranged }
 }
 
 pub fn Strip.length(self) -> F64 { @cell_width * F64(@drum.drawings()) }

@@ -86,6 +86,8 @@ pub fn Run.scale(self) -> F64 { F64(@size) / F64(full_size) }
 
 // A length of the build, as it is on the ground.
 pub fn Run.micrometers(self, length: Length) -> Int {
+  claim 350_000 <= result <= 1_600_000
+
   length * @size * (micrometers_per_cm / full_size)
 }
 

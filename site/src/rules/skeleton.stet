@@ -66,6 +66,23 @@ proof fn stance_is_within_reach(root: Point, place: Point, home: F64) {
   claim can_reach(root, place) and is_within(place, 3.0)
 }
 
+proof fn size_cancels_out(run: Run, foot: Foot) {
+  claim (in_legs(run, run.home(foot)) - home_of(run, foot)).abs() <= 1e-6
+
+  spec (back, legs) = (run.micrometers(run.animal.back), run.micrometers(run.animal.legs))
+  prove 2 * run.home(foot) == if foot.is_fore { back } else { -back }
+  prove back * run.animal.legs == legs * run.animal.back
+  prove (F64(back) / F64(legs) - back_length(run)).abs() <= 1e-9
+}
+
+proof fn lead_is_a_share_of_the_leg(home: Int, lead: Int, leg: Int) {
+  require 350_000 <= leg <= 1_600_000, home.abs() <= 800_000, 8 * lead.abs() <= 3 * leg
+  claim (F64(home + lead) / F64(leg) - F64(home) / F64(leg)).abs() <= 0.3752
+
+  prove (F64(lead) / F64(leg)).abs() <= 0.3751
+  prove (F64(home + lead) / F64(leg) - F64(home) / F64(leg) - F64(lead) / F64(leg)).abs() <= 1e-6
+}
+
 fn planted_foot(run: Run, foot: Foot, tick: Tick) -> Point {
   proved require run.is_planted(foot, tick)
   claim identical(
@@ -75,10 +92,8 @@ fn planted_foot(run: Run, foot: Foot, tick: Tick) -> Point {
   claim (result.x - home_of(run, foot)).abs() <= 0.376
 
   (home, lead) = (run.home(foot), run.lead(foot, tick))
-  prove home.abs() <= 800_000 and lead.abs() * 8 <= run.micrometers(run.animal.legs) * 3
-  prove in_legs(run, lead).abs() <= 0.3751
-  prove (in_legs(run, home) - home_of(run, foot)).abs() <= 1e-6
-  prove (in_legs(run, home + lead) - in_legs(run, home) - in_legs(run, lead)).abs() <= 1e-6
+  proof size_cancels_out(run, foot)
+  proof lead_is_a_share_of_the_leg(home, lead, run.micrometers(run.animal.legs))
   Point(in_legs(run, home + lead), 0.0)
 }
 
