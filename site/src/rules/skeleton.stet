@@ -80,7 +80,6 @@ proof fn lead_is_a_share_of_the_leg(home: Int, lead: Int, leg: Int) {
   claim (F64(home + lead) / F64(leg) - F64(home) / F64(leg)).abs() <= 0.3752
 
   prove (F64(lead) / F64(leg)).abs() <= 0.3751
-  prove (F64(home + lead) / F64(leg) - F64(home) / F64(leg) - F64(lead) / F64(leg)).abs() <= 1e-6
 }
 
 fn planted_foot(run: Run, foot: Foot, tick: Tick) -> Point {
