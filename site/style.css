@@ -138,6 +138,7 @@
 .drum:active { cursor: grabbing }
 .chips > span { width: 2.95rem; align-self: center }
 .count strong { display: block; font-family: var(--font-heading); font-size: 1.2rem }
+.height strong, .keeping-up strong { white-space: nowrap }
 
 @media screen and (46rem < width <= 72rem) {
   .drum-panel { grid-template-columns: 17rem 1fr; column-gap: 2rem; align-items: center }
