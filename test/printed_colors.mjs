@@ -175,18 +175,46 @@ test("the strip has the same colors from a dark screen", async () => {
   checkStrip(await page.print("strip"), "Stag")
 })
 
+function checkFeet(marks) {
+  const taken = []
+  for (const foot of ["left_hind", "left_fore", "right_hind", "right_fore"]) {
+    const [print, bar] = ["print", "stance"].map(part => colorOf(marks, part, `foot-${foot}`))
+    ok(distance(print, bar) < 8, `${foot}'s prints don't match its bar`)
+    ok(timesPaler(colorOf(marks, "sky"), bar) >= 2, `${foot} is lost in its lane`)
+    ok(Math.max(...bar) - Math.min(...bar) >= 40, `${foot} is black or gray`)
+    ok(taken.every(other => distance(other, bar) >= 50), `${foot} is like another foot`)
+    taken.push(bar)
+  }
+}
+
 for (const scheme of ["light", "dark"]) {
   test(`each foot has its own color on the chart, from a ${scheme} screen`, async () => {
     const page = await openPage(browser, scheme)
-    const marks = await page.print("footprints")
-    const taken = []
-    for (const foot of ["left_hind", "left_fore", "right_hind", "right_fore"]) {
-      const [print, bar] = ["print", "stance"].map(part => colorOf(marks, part, `foot-${foot}`))
-      ok(distance(print, bar) < 8, `${foot}'s prints don't match its bar`)
-      ok(timesPaler(colorOf(marks, "sky"), bar) >= 2, `${foot} is lost in its lane`)
-      ok(Math.max(...bar) - Math.min(...bar) >= 40, `${foot} is black or gray`)
-      ok(taken.every(other => distance(other, bar) >= 50), `${foot} is like another foot`)
-      taken.push(bar)
-    }
+    checkFeet(await page.print("footprints"))
   })
 }
+
+test("a ram that follows a stag has its own coat, on the strip and on a sixth page", async () => {
+  const page = await openPage(browser)
+  await page.click("Add a follower")
+  const distantStag = colorOf(await page.print("strip"), "distant", "ink-coat")
+  await page.slide("Size", 50)
+  await page.click("Ram")
+  await page.click("Walk")
+
+  const strip = await page.print("strip")
+  checkAnimal(find(strip, "leader"), "Stag")
+  ok(distance(colorOf(strip, "distant", "ink-coat"), distantStag) < 8, "the distant coat changed")
+  const ram = ink => colorOf(strip, "follower", `ink-${ink}`)
+  equal(speciesWith(ram("coat")), "Ram")
+  ok(isGold(ram("horn")), "the horns aren't gold")
+  ok(timesPaler(ram("pale"), ram("coat")) >= 1.5, "the fleece isn't paler than the legs")
+
+  equal(speciesWith(colorOf(await page.print("footprints"), "ink-coat")), "Stag")
+  const chart = await page.print("follower")
+  equal(speciesWith(colorOf(chart, "ink-coat")), "Ram")
+  checkFeet(chart)
+  checkLinesAndWords(chart)
+  equal(await page.countPages(8.27, 11.69), 6)
+  equal(await page.countPages(8.5, 11), 6)
+})
