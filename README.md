@@ -2,10 +2,10 @@
 
 A zoetrope is a slotted drum that makes a strip of drawings seem to move. This page draws a running herd for one, and prints the parts to build it.
 
-1. **Build an animal.** Start from one of six species, and set its legs, back, neck, bulk, hump and horns.
+1. **Build an animal.** Start from one of six species, and set its legs, back, neck, bulk, hump and horns. Add a follower, if you like, with a build and a size of its own.
 2. **Time its feet.** Slide from a walk to a gallop, or drag each of the four footfalls. Slow, Step and Bones show how it moves.
 3. **Fit it to a drum.** Say whether the herd stays put or advances, and the page chooses the count and order of the drawings.
-4. **Print it and spin it.** Five sheets of A4 or Letter have the strip, the drum, the instructions and a footprint chart.
+4. **Print it and spin it.** Five sheets of A4 or Letter have the strip, the drum, the instructions and a footprint chart. A sixth has the follower's chart.
 
 Your design is saved in the browser, and each change can be undone. With several tabs open, each keeps its own design, and the latest change is the one that's saved. Copy link shares a herd, and opening such a link doesn't replace your own until you change something. The last 1,000 designs that saves have replaced, from any tab, are kept too. Once the page is opened again, Undo goes back through them, from the latest.
 
@@ -22,7 +22,7 @@ It's written in Stet, whose pages are experimental. It has only been tried in Ch
 - **Leader and follower run on one ground.** Every planted foot of both moves with it, and neither strides beyond its reach. The Stride slider is the herd's, and only the leader's gaits move it. That stride is shortened to the longest whole number of centimeters that the leader can do in one stride and the follower in two. The page names the legs that allow the fewest, and the leader's in a tie. The follower then takes one stride if it can, and otherwise two of half the length.
 - **No two animals in a drawing touch.** At least 0.5 mm of paper lies between any two. All are whole and inside their cell, each on its own ground's line, and each keeps one size and place round the strip. To make room, the horizon rises, and then the distant animal shrinks, to no less than a fifth of the leader's size. Only then do the near ones shrink, to no less than four fifths of the size at which they'd fill the cell, nose to tail.
 - **The drum's panel gives the height of the leader's tallest drawing,** from its lowest point to its highest, to the nearest millimeter.
-- **A follower adds a sixth sheet,** with its tracks to the leader's scale. It never changes the drum's sheets, or the count and order of the drawings. A design without one prints as it did before there were followers.
+- **A follower adds a sixth sheet,** with its tracks to the leader's scale. Its bars span the leader's stride, so they come twice if it takes two. It never changes the drum's sheets, or the count and order of the drawings. A design without one prints as it did before there were followers.
 - **Choosing "Leader" or "Follower" isn't part of the design.** It isn't saved, shared or undone, and the page opens on the leader.
 - **What has to be cut out or told apart shows in print.** Each slot shows against the wall, dark or not. Each species has its own coat, with darker far legs, and is paler in the distance. On the chart, each foot's prints and bar have a color of their own.
 - **"See the sheets" takes the keyboard along,** so that the next Tab reaches Print.
@@ -36,15 +36,16 @@ It's written in Stet, whose pages are experimental. It has only been tried in Ch
 
 ## What's proved
 
-These are proved for every build, gait and drum that the page accepts, at each of a stride's 10,000 moments.
+These are proved for every build, size, gait and drum that the page accepts, at each of a stride's 10,000 moments. They hold for the leader and the follower alike. A follower is worked out at full size, and it's only tested that the views then scale it by its Size.
 
 - **Bones keep their lengths.** That's the back and the four bones of each leg, which have the lengths that the sliders ask for, to within rounding. The legs stay joined to the back. Below the elbow or stifle, the lines that a leg is drawn around keep their lengths too, and stay joined. (`leg_in_cm`, `back_keeps_its_length`, `Body.new` and `Body.segments`)
-- **Planted feet move with the ground.** A foot that's down is on the ground and on its print, and goes back at the ground's speed, even as the loop starts over. No foot goes below the ground, and a swinging foot is at least 2 cm above it, apart from the first and last tenth of its swing. (`leg_in_cm` and `feet_never_skid`)
+- **Planted feet move with the ground.** A foot that's down is on the ground and on its print, and goes back at the ground's speed, even as the loop starts over. No foot goes below the ground, and a swinging foot is at least 2 cm above it at full size, apart from the first and last tenth of its swing. Leader and follower have one ground, so their planted feet go back together. (`leg_in_cm`, `feet_never_skid` and `planted_feet_keep_together`)
 - **A figure leaves nothing out.** It has the outlines that the body gives for each of the four legs and hooves, and for the trunk, neck and head. (`figure.draw`)
 - **A stationary herd has as many drawings as slots, and a traveling one has one more or one fewer.** From one slot to the next, each animal is replaced by the next drawing of its stride: in the same place if the herd stays put, and a little ahead if it advances, for either spin. That takes as given which way each spin moves the far wall, and which way the animals face. (`Drum.drawings` and `herd_runs_forward`)
-- **The drawings run forward.** Each of the strip's figures is an even step later in the stride than the one before, and the last leads into the first. So are the figures that are chosen for the distant animal. (`Strip` and `both_animals_run_forward`)
-- **The two animals are kept apart.** Each of the small boxes that cover the near animal, in all its drawings, is at least 0.55 mm behind or ahead of the box round the distant one, or that far below the horizon. Both animals' boxes are inside the cell. The near one has at least four fifths of the size that would fill the cell, and the distant one at least a fifth of the near one's. It's only tested that the boxes cover the curves, that nothing hangs below an animal's ground, and that the six species keep their full size in the drum that the page starts with. (`Layout.new` and `Strip`)
-- **A stride beyond the legs' reach is shortened,** to the longest whole number of centimeters within it, and is marked as shortened. Any other stride is left alone. (`Run.new` and `shortening_is_reported`)
+- **The drawings run forward.** Each of the strip's figures is an even step later in the stride than the one before, and the last leads into the first. So are the figures that are chosen for the distant animal. The follower's are at the same moments as the leader's. (`Strip` and `both_animals_run_forward`)
+- **The animals are kept apart.** The box round all of the follower's drawings is at least 0.55 mm behind the leader's. Each of the small boxes that cover those two, in all their drawings, is at least 0.55 mm behind or ahead of the box round the distant one, or that far below the horizon. The near animals' box and the distant one's are inside the cell. The near ones have at least four fifths of the size at which they'd fill the cell, nose to tail, and the distant one at least a fifth of the leader's. It's only tested that the boxes cover the curves, that nothing hangs below an animal's ground, and that the six species keep their full size, alone, in the drum that the page starts with. (`Layout.new`, `cell_for` and `Strip`)
+- **A stride beyond the legs' reach is shortened,** to the longest whole number of centimeters that the leader can do in one stride and any follower in two, and is marked as shortened. Any other stride is left alone. The follower is only named for it if the leader could have gone a centimeter further. It takes two strides only if one is beyond it, and neither animal ever strides beyond its reach. (`Run`, `Runners.new` and `shortening_is_reported`)
+- **Setting one animal's gait leaves the other alone,** and only the leader's brings a stride with it. The same for builds is only tested. (`Design.set_gait`)
 - **The parts' sizes fit.** The wall goes once round the drum, and the strip and the edge of the base are each 1 to 2 mm shorter. Their pieces leave nothing out, stay on their sheets and don't overlap. Neither a tab nor the strip covers a slot, and a sheet fits both A4 and Letter. (`Measures.new` and pieces.stet)
 - **A gait that's called a walk always has a foot on the ground.** The rest of the naming is only tested. (`name_of`)
 - **The list of replaced designs forgets only its oldest,** and only once it has 1,000. That each save adds to it, and that Undo reads it, is only tested. (`Past.keep`)
@@ -54,11 +55,13 @@ The proofs stop at joints, sizes and lists of outlines. None says what shape an 
 ## What's only tested
 
 - **The flesh,** on generated builds and gaits. The neck and the tail keep their lengths, and the trunk, head, horns, lower legs and hooves keep their shapes. There's no gap from the head to a hoof, and nothing dips into the ground, since a tail is at most nine tenths as long as the legs. (body.tests and figure.tests)
-- **The printed strip,** on 26 designs. A test traces its SVG, cuts it out, and follows one animal from slot to slot. The near and the distant animal are both whole and run forward. Their planted hooves stand on their own ground's line and go back at its speed, as the grass does, nothing crosses the edge of a cell, and the two are at least 0.5 mm apart. (spun_strip.tests)
+- **The printed strip,** on 35 designs, nine of them with a follower. A test traces its SVG, cuts it out, and follows the herd from slot to slot. Every animal is whole and runs forward. Their planted hooves stand on their own ground's line and go back at its speed, as the grass does, nothing crosses the edge of a cell, any two are at least 0.5 mm apart, and the leader is as tall as the drum's panel says. (spun_strip.tests)
 - **The gap between the animals' curves,** on generated designs and on extreme builds. (strip.tests)
 - **The printed drum,** at four sizes. Measured along the lines to cut, the wall, base and strip fit together, with evenly spaced slots. (built_drum.tests)
-- **The printed colors,** in the drum that the page starts with. A script has Chromium draw the sheets with their print styles, and reads the pixels: the slots, the lines to cut and fold, the words, each species' inks, the ground and the chart's feet. It also counts five pages in a PDF, on A4 and on Letter. (test/printed_colors.mjs)
-- **The chart** has the prints that the animal leaves, and its bars agree with its drawings.
+- **The printed colors,** in the drum that the page starts with. A script has Chromium draw the sheets with their print styles, and reads the pixels: the slots, the lines to cut and fold, the words, each species' inks, the ground and the chart's feet, and a ram's inks behind a stag. It also counts five pages in a PDF, or six with a follower, on A4 and on Letter. (test/printed_colors.mjs)
+- **Each chart** has the prints that its animal leaves, and its bars agree with its drawings. The two have one scale.
+- **The stage** keeps both animals whole and apart, on generated designs, with their hooves on their prints.
+- **A save or a link from before there were followers** opens without one, and Undo reaches what was kept then. For a bison on 10 slots, digests of the five sheets match that page's, so a sheet that's changed on purpose needs a new digest. (earlier_designs.tests)
 - **The previews** have the right drawings, order and spacing, with the hooves on the ground.
 - The bounce follows the footfalls, and no joint jumps as a foot lands or lifts.
 - The names of the gaits, which come in order from a walk to a gallop. A walk also needs each foot down for half of the stride.
@@ -76,7 +79,7 @@ The proof that the animals are kept apart needs their boxes to be of a sensible 
 
 ## The code
 
-In site/src, rules/ has the gaits, the skeleton, the drum and what's saved, with their claims. art/ puts flesh on the skeleton and fits the animals into their cells, views/ has the panels, and sheets/ has what's printed. app.stet holds the design, and player.stet the clock. test/ has the script that reads the printed colors, since a page test can only read a canvas's.
+In site/src, rules/ has the gaits, the shared stride, the skeleton, the drum and what's saved, with their claims. art/ puts flesh on the skeleton and fits the animals into their cells, views/ has the panels, and sheets/ has what's printed. app.stet holds the design, and player.stet the clock. test/ has the script that reads the printed colors, since a page test can only read a canvas's.
 
 It uses Stet's look, icons, tabs, toasts, shortcuts and extra/undo. It leaves out two parts that might seem to fit:
 
