@@ -4,7 +4,7 @@ A zoetrope is a slotted drum that makes a strip of drawings seem to move. This p
 
 1. **Build an animal.** Start from one of six species, and set its legs, back, neck, bulk, hump and horns. Add a follower, if you like, with a build and a size of its own.
 2. **Time its feet.** Slide from a walk to a gallop, or drag each of the four footfalls. Slow, Step and Bones show how it moves.
-3. **Fit it to a drum.** Say whether the herd stays put or advances, and the page chooses the count and order of the drawings.
+3. **Fit it to a drum.** Say which way the herd faces, and whether it stays put or advances, and the page chooses the count and order of the drawings.
 4. **Print it and spin it.** Five sheets of A4 or Letter have the strip, the drum, the instructions and a footprint chart. A sixth has the follower's chart.
 
 Your design is saved in the browser, and each change can be undone. With several tabs open, each keeps its own design, and the latest change is the one that's saved. Copy link shares a herd, and opening such a link doesn't replace your own until you change something. The last 1,000 designs that saves have replaced, from any tab, are kept too. Once the page is opened again, Undo goes back through them, from the latest.
@@ -24,11 +24,14 @@ It's written in Stet, whose pages are experimental. It has only been tried in Ch
 - **The drum's panel gives the height of the leader's tallest drawing,** from its lowest point to its highest, to the nearest millimeter.
 - **A follower adds a sixth sheet,** with its tracks to the leader's scale. Its bars span the leader's stride, so they come twice if it takes two. It never changes the drum's sheets, or the count and order of the drawings. A design without one prints as it did before there were followers.
 - **Choosing "Leader" or "Follower" isn't part of the design.** It isn't saved, shared or undone, and the page opens on the leader.
+- **The whole herd faces left or right,** on paper as on screen. Facing left turns the scene round on the stage, in the previews and in each drawing: a follower is on its leader's right, and the distant animal is on the right of its cell. The left legs are then the near ones, and the right legs the darker ones behind. Words and numbers are never mirrored.
+- **Turning the herd moves no other control,** and changes nothing on the sheets for the wall and the base, so the new strip fits a drum that's already built. On the charts, the little animals turn, but the tracks and bars still read from left to right, as the footfall sliders do. The species buttons always face right.
+- **The way that the herd faces is part of the design.** It's saved, shared and undone with the rest. A save or a link from before there was a choice faces right, and a herd that faces right prints as it did then.
 - **What has to be cut out or told apart shows in print.** Each slot shows against the wall, dark or not. Each species has its own coat, with darker far legs, and is paler in the distance. On the chart, each foot's prints and bar have a color of their own.
 - **"See the sheets" takes the keyboard along,** so that the next Tab reaches Print.
 - **The strip keeps true proportions.** Moving slots squeeze the picture sideways: by the geometry, a 160 mm drum shows about 80% of the width from 5 cm away, and 60% from 30 cm. The drawings aren't widened for that, and the instructions say to look from about 5 cm.
 - **The ground may drift when the herd advances,** so long as planted hooves move with it. In the drum that the page starts with, a stag's ground goes 1.8 mm forward at each slot in a walk, and 1.5 mm back in a gallop.
-- **An advancing herd has one more drawing than slots for a clockwise spin,** and one fewer for a counterclockwise one.
+- **An advancing herd goes the way that it faces.** Facing right, it has one more drawing than slots for a clockwise spin, and one fewer for a counterclockwise one. Facing left, it's the other way round. So turning such a herd changes its count of drawings by two, and with that their size. Which way they're numbered along the strip depends only on the spin.
 - **A leg's reach is three quarters of its length.** That's how far a planted foot may sweep, which all but straightens the leg if the body is at the top of its bounce.
 - **A body may glide** where the walk's rise and the trot's dip cancel. They do if each pair of feet takes even turns and is down for 54% of the time, as at one step between Walk and Trot.
 - **Flesh that spans a joint may stretch.** That's the muscle at the top of each leg, and the neck's skin.
