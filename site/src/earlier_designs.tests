@@ -1,5 +1,5 @@
-// A save, a link and a list of replaced designs, just as the page wrote them before it had
-// followers.
+// Saves, links and a list of replaced designs, just as the page wrote them before it had followers,
+// or before the herd could face left.
 import codec
 import sha256
 import test_tabs { BrowserTab, css }
@@ -19,9 +19,9 @@ fn written(animal: Str, slots: Int) -> Text {
   `{"animal":` + animal + `,"gait":` + gallop + `,"drum":` + drum + "}"
 }
 
-fn open_saved() -> BrowserTab {
+fn open_saved(design: Str) -> BrowserTab {
   tab = open_paused()
-  tab.store(:local, "design", written(bison, 10))
+  tab.store(:local, "design", design)
   tab.store(:local, "past", `{"designs":[` + "{written(stag, 12)},{written(bison, 12)}" + "]}")
   tab.reload()
   tab.click("Pause")
@@ -45,7 +45,7 @@ test "an earlier save or link of a bison on 10 slots prints the five sheets that
   set_time_limit(120s)
   is_linked = each(false, true)
   link = "/?herd={codec.base64_url(written(bison, 10))}"
-  tab = if is_linked { open_paused(link) } else { open_saved() }
+  tab = if is_linked { open_paused(link) } else { open_saved(written(bison, 10)) }
   expect tab.value("Hump") == "90" and tab.value("Slots") == "10"
   expect tab.is_visible("Add a follower")
   expect tab.is_visible("Print 5 sheets") and tab.count(css(".paper")) == 5
@@ -53,8 +53,25 @@ test "an earlier save or link of a bison on 10 slots prints the five sheets that
     == ["d1d683e0", "da567b60", "81446e0d", "8ef42acf", "59948314"]
 }
 
+const calf = `{"animal":{"species":"bison","legs":112,"back":110,"neck":44,"bulk":100,"hump":90,"horns":"crescent","horn_length":0},"size":60,"timing":{"left_hind":0,"left_fore":38,"right_hind":13,"right_fore":52,"stance":24}}`
+
+// These digests are from the last page whose herds all faced right.
+test "an earlier save or link of a bison with a calf prints the six sheets that it did" {
+  set_time_limit(120s)
+  text = written(bison, 10).replace("}}", `},"follower":` + calf + "}")
+  tab = if each(false, true) {
+    open_paused("/?herd={codec.base64_url(text)}")
+  } else {
+    open_saved(text)
+  }
+
+  labels = ["Strip", "Wall", "More wall", "Base", "Footprints", "Follower's footprints"]
+  expect labels.map(label => fingerprint(tab, label))
+    == ["745590af", "da567b60", "81446e0d", "8ef42acf", "59948314", "7d8a960a"]
+}
+
 test "Undo reaches the designs that an earlier page kept" {
-  tab = open_saved()
+  tab = open_saved(written(bison, 10))
   tab.click("Undo")
   expect tab.value("Hump") == "90" and tab.value("Slots") == "12"
   tab.click("Undo")
