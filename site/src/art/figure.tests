@@ -6,10 +6,31 @@ import ../spacing { flattened }
 import ../tracing { shapes_of }
 import ./outline { path_of }
 
-test "every build can be drawn in every gait" (animal: Animal, gait: Gait, tick: Tick) {
-  for layer in draw(Run(animal, gait), tick) {
+test "every build can be drawn in every gait" (
+  animal: Animal,
+  gait: Gait,
+  tick: Tick,
+  facing: Facing,
+) {
+  for layer in draw(Run(animal, gait), tick, facing) {
     for outline in layer.outlines { expect outline.all(point => point.length() < 500.0) }
   }
+}
+
+test "seen from its left, an animal has the same outlines, with its right legs darker and behind" (
+  animal: Animal,
+  gait: Gait,
+  tick: Tick,
+) {
+  run = Run(animal, gait)
+  (body, left, right) = (Body(run, tick), draw(run, tick, :left), draw(run, tick, :right))
+  expect left[0] == Layer(:shade, body.limb(:right_hind) + body.limb(:right_fore))
+  expect left[1] == Layer(:black, [body.hoof(:right_hind), body.hoof(:right_fore)])
+  coat = left.first_where(layer => layer.ink == :coat) else panic("it has no coat")
+  expect coat.outlines[..10] == body.limb(:left_hind) + body.limb(:left_fore)
+
+  (these, those) = (left.flat_map(layer => layer.outlines), right.flat_map(layer => layer.outlines))
+  expect these.size == those.size and those.all(outline => these.has(outline))
 }
 
 test "a hoof stands flat on the ground, and never dips into it" (
@@ -46,7 +67,7 @@ test "horns grow with their length, and at 0 there are none" (style: Horns) {
 
 // How far the lowest point of a figure is above the ground, over a whole stride.
 fn clearance(run: Run) -> F64 {
-  figures = List.filled_by(20, i => draw(run, 500 * i))
+  figures = List.filled_by(20, i => draw(run, 500 * i, :right))
   outlines = figures.flat_map(layers => layers.flat_map(layer => layer.outlines))
   outlines.flat_map(outline => outline.map(point => point.y)).min() else panic("nothing was drawn")
 }
@@ -81,7 +102,7 @@ test "at half size, two strides are each drawn as the full size's one" (
   half = Run.keeping_up(animal, 50, whole.gait, whole.stride)
   expect half.strides == 2
 
-  corners = [draw(half, tick), draw(whole, 2 * tick % 10_000)].map(
+  corners = [draw(half, tick, :right), draw(whole, 2 * tick % 10_000, :right)].map(
     layers => layers.flat_map(layer => layer.outlines.flat_map(outline => outline))
   )
   expect corners[0].size == corners[1].size

@@ -49,7 +49,7 @@ pub type Strip {
 
 spec fn has_each_moment(poses: Poses, drum: Drum) -> Bool {
   poses.figures.size == drum.drawings() and every drawing in 0..poses.figures.size {
-    identical(poses.figures[drawing], figure.draw(poses.run, tick_of(drum, drawing)))
+    identical(poses.figures[drawing], figure.draw(poses.run, tick_of(drum, drawing), :right))
   }
 }
 
@@ -86,7 +86,8 @@ pub proof fn both_animals_run_forward(drum: Drum, drawing: Int, next: Int) {
 fn Poses.new(run: Run, drum: Drum) -> Poses {
   claim result.run == run and has_each_moment(result, drum)
 
-  figures = List.filled_by(drum.drawings(), drawing => figure.draw(run, tick_of(drum, drawing)))
+  figures =
+    List.filled_by(drum.drawings(), drawing => figure.draw(run, tick_of(drum, drawing), :right))
   extent = figure.extent_of(figures).scaled(run.scale())
   Poses { run, figures, extent }
 }

@@ -1,12 +1,11 @@
 // When each foot lands, how long it stays down, and how far the animal would like to go.
 import json { Json }
 
-// The animals face right, so their right side is the near one.
-pub table Foot | label: Str   | is_fore: Bool | is_near: Bool {
-  left_hind    | "Left hind"  | false         | false
-  left_fore    | "Left fore"  | true          | false
-  right_hind   | "Right hind" | false         | true
-  right_fore   | "Right fore" | true          | true
+pub table Foot | label: Str   | is_fore: Bool | is_left: Bool {
+  left_hind    | "Left hind"  | false         | true
+  left_fore    | "Left fore"  | true          | true
+  right_hind   | "Right hind" | false         | false
+  right_fore   | "Right fore" | true          | false
 }
 
 // These two are percentages of the time that a stride takes.

@@ -176,7 +176,7 @@ fn expect_whole_animals(film: [Cell], design: Design, runner: Runner) {
   }
 
   for glimpse, cell in film {
-    layers = figure.draw(run, moment(runner, glimpse, film.size))
+    layers = figure.draw(run, moment(runner, glimpse, film.size), :right)
     wanted = layers.flat_map(layer => layer.outlines.map(outline => (layer.ink, outline)))
     printed = cell.animal(runner)
     expect printed.size == wanted.size

@@ -136,7 +136,7 @@ fn true_size(follower: Follower) -> Text {
 }
 
 view Portrait(species: Species) {
-  live pose = figure.draw(Run(Animal(species), NamedGait.trot.gait()), 3000)
+  live pose = figure.draw(Run(Animal(species), NamedGait.trot.gait()), 3000, :right)
   live extent = figure.extent_of([@pose])
 
   <svg

@@ -18,8 +18,9 @@ fn view_height(extent: Extent) -> F64 { max(240.0, max(extent.top * 1.17, extent
 // follower stays this far back.
 const spacing = 35.0
 
+// It takes the same room from either side.
 fn room_for(run: Run) -> Extent {
-  figure.extent_of(List.filled_by(8, i => figure.draw(run, i * run.period() / 8)))
+  figure.extent_of(List.filled_by(8, i => figure.draw(run, i * run.period() / 8, :right)))
     .scaled(run.scale())
 }
 
@@ -106,7 +107,9 @@ pub view Stage(runners: Runners, on.step) {
 }
 
 view Runner(run: Run, shows_bones: Bool) {
-  <g class="beast" class.faint={shows_bones}><Beast figure={figure.draw(run, player.tick)}/></g>
+  <g class="beast" class.faint={shows_bones}>
+    <Beast figure={figure.draw(run, player.tick, :right)}/>
+  </g>
   if shows_bones { <Bones body={Body(run, player.tick)}/> }
 }
 
@@ -117,7 +120,7 @@ view Prints(run: Run, left: F64) {
         class="print foot-{foot.name}"
         class.latest={age == 0}
         cx={x}
-        cy={if foot.is_near { 3.0 } else { 1.5 }}
+        cy={if foot.is_left { 1.5 } else { 3.0 }}
         rx={6.5 * run.scale()}
         ry="1.8"
       />

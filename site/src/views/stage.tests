@@ -3,6 +3,7 @@ import ../helpers { number, numbers, open_design, open_paused, open_with_calf }
 import ../rules/animal { Animal }
 import ../rules/design { Design, Follower }
 import ../rules/drum { Drum }
+import ../rules/facing { Facing }
 import ../rules/gait { Gait }
 import ../rules/point { Point }
 import ../rules/run { Tick }
@@ -128,12 +129,13 @@ test "at any moment, both animals are whole and apart" (
   design: Design,
   follower: Follower,
   tick: Tick,
+  facing: Facing,
 ) {
   runners = Runners(Design { ..design, follower })
   run = runners.run_of(:follower)
   (extent, x) = lineup(runners)
-  ahead = figure.extent_of([figure.draw(runners.leader, tick)])
-  behind = figure.extent_of([figure.draw(run, tick)]).scaled(run.scale()).moved(x)
+  ahead = figure.extent_of([figure.draw(runners.leader, tick, facing)])
+  behind = figure.extent_of([figure.draw(run, tick, facing)]).scaled(run.scale()).moved(x)
   expect behind.right + 10.0 < ahead.left
 
   (half_width, sky) = (1.1 * view_height(extent), 0.89 * view_height(extent))
