@@ -27,6 +27,12 @@ test "a code is refused if its follower has a size that no slider gives, or none
   expect sized[2..].all(design => design is none)
 }
 
+test "a code faces right unless it says otherwise, and is refused if it faces neither way" {
+  drums = [`{"slots":9}`, `{"facing":"left"}`, `{"facing":"right"}`, `{"facing":"up"}`]
+  designs = drums.map(drum => Design.from_code(codec.base64_url(`{"drum":` + drum + "}")))
+  expect designs.map(design => design?.drum.facing) == [:right, :left, :right, none]
+}
+
 test "a design with no follower is written without a word about one" {
   expect not json.encode(Design {}).contains("follower")
 }

@@ -3,6 +3,7 @@
 // Each slot that passes the eye gives one glimpse of the far wall. Between two glimpses the drum
 // turns by one slot, and the eye takes each animal for the one that was nearest to it before.
 import json { Json }
+import ./facing { Facing }
 
 pub const fewest_slots = 8
 pub const most_slots = 16
@@ -24,7 +25,7 @@ pub table Travel | label: Str {
 }
 
 // A spin is named as it's seen from above. `far_wall` is 1 if that wall moves to the viewer's
-// right, which is the way that the animals face.
+// right.
 pub table Spin     | label: Str         | far_wall: Int {
   clockwise        | "Clockwise"        | 1
   counterclockwise | "Counterclockwise" | -1
@@ -35,16 +36,18 @@ pub data Drum {
   diameter: Diameter = 160,
   travel: Travel = :advances,
   spin: Spin = :counterclockwise,
+  facing: Facing = :right,
 }
 
 pub Drum is Json
 
+// A herd drifts with the far wall if it outnumbers the slots, and against it if they outnumber it.
 pub fn Drum.drawings(self) -> DrawingCount {
   claim if @travel == :stays_put { result == @slots } else { (result - @slots).abs() == 1 }
 
   match @travel {
     :stays_put => @slots
-    :advances => @slots + @spin.far_wall
+    :advances => @slots + @spin.far_wall * @facing.ahead
   }
 }
 
@@ -76,14 +79,15 @@ pub fn Drum.turns_to(self, cell: Int, glimpse: Glimpse) -> F64 {
 }
 
 // What the viewer sees. At each glimpse, every animal is replaced by the next drawing of its
-// stride, in just the same place if the herd stays put, and one notch ahead if it advances.
+// stride, in just the same place if the herd stays put, and one notch on if it advances, the way
+// that it faces.
 pub proof fn herd_runs_forward(drum: Drum, cell: Int, next_cell: Int, glimpse: Glimpse) {
   require 0 <= cell < drum.drawings() and 0 <= next_cell < drum.drawings()
   require drum.drawing_in(next_cell) == (drum.drawing_in(cell) + 1) % drum.drawings()
 
-  spec gain = if drum.travel == :advances { 1 } else { 0 }
+  spec gain = if drum.travel == :stays_put { 0 } else if drum.facing == :right { 1 } else { -1 }
   claim drum.notch_of(next_cell, (glimpse + 1) % drum.slots)
-    == (drum.notch_of(cell, glimpse) + gain) % drum.notches()
+    == (drum.notch_of(cell, glimpse) + gain).floor_mod(drum.notches())
 }
 
 pub proof fn no_drawing_is_repeated(drum: Drum, cell: Int, other: Int) {

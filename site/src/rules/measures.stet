@@ -1,5 +1,6 @@
 // The sizes of a drum's paper parts, in micrometers, so that they add up exactly.
 import ./drum { Drum }
+import ./facing { Facing }
 
 pub const mm = 1000
 
@@ -43,3 +44,11 @@ pub fn Measures.new(drum: Drum) -> Measures {
 
 // The slots begin where the strip ends, so that it never covers them.
 pub fn Measures.wall_height(self) -> Int { @strip_height + slot_height + rim_height }
+
+// A strip that's printed with the herd turned round fits a drum that's already built.
+pub proof fn turning_keeps_the_drum(built: Drum, facing: Facing) {
+  spec turned = Drum { ..built, facing }
+  spec (before, after) = (Measures(built), Measures(turned))
+  claim after == Measures { ..before, cell_width: after.cell_width }
+  claim 1 * mm <= before.panel_width * built.slots - after.cell_width * turned.drawings() <= 2 * mm
+}
