@@ -1,6 +1,8 @@
 // What the page tests share.
 import test_tabs { BrowserTab, css, open_tab }
 import ./rules/design { Design }
+import ./rules/facing { Facing }
+import ./rules/gait { Foot }
 
 pub fn open_paused(address: Str = "/") -> BrowserTab {
   tab = open_tab(address)
@@ -15,6 +17,13 @@ pub fn open_with_calf() -> BrowserTab {
 }
 
 pub fn open_design(design: Design) -> BrowserTab { open_paused("/?herd={design.code()}") }
+
+// Whose each of a figure's hooves is, from the back of the picture to the front.
+pub fn hooves_facing(facing: Facing) -> List<Foot> {
+  left: List<Foot> = [:left_hind, :left_fore]
+  right: List<Foot> = [:right_hind, :right_fore]
+  if facing == :left { right + left } else { left + right }
+}
 
 // The numbers in an attribute, such as a transform or a path.
 pub fn numbers(tab: BrowserTab, selector: Str, name: Str) -> List<F64> {

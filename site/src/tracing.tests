@@ -5,6 +5,7 @@ import ./rules/point { Point }
 
 // One outline or one label, with y pointing down. A curve's points include those that steer it.
 // `classes` has those of the groups around it too, and `origin` and `scale` are its own axes'.
+// The scale is negative if it's mirrored.
 pub data Shape {
   points: List<Point>,
   text: Text = "",
@@ -24,6 +25,12 @@ pub fn Shape.middle(self) -> Point { Point(@left() + @right(), @top() + @bottom(
 
 pub fn Shape.moved(self, step: Point) -> Shape {
   Shape { ..self, points: @points.map(point => point + step), origin: @origin + step }
+}
+
+// As it looks in a mirror that stands at x = 0.
+pub fn Shape.mirrored(self) -> Shape {
+  points = @points.map(point => Point(-point.x, point.y))
+  Shape { ..self, points, origin: Point(-@origin.x, @origin.y), scale: -@scale }
 }
 
 pub fn of_class(shapes: [Shape], class: Str) -> List<Shape> {

@@ -1,4 +1,5 @@
 // The drawings of one stride, scaled to fit their cells. Lengths on the strip are in millimeters.
+// A cell is laid out facing right, and is mirrored as a whole if the herd faces left.
 import ../rules/drum { Drum }
 import ../rules/measures { Measures, millimeters }
 import ../rules/run { Run, Tick, ticks_per_stride }
@@ -23,7 +24,8 @@ pub type Strip {
   pub readonly height: F64,
   pub readonly layout: Layout,
 }
-  // Each drawing has the animals at its own moment of the stride, whichever way the drum spins.
+  // Each drawing has the animals at its own moment of the stride, whichever way the drum spins,
+  // and shows the same side of them all.
   claim has_each_moment(@leader, @drum)
   claim if @follower is some(follower) { has_each_moment(follower.poses, @drum) }
   // Its cells have the size that's proved to fit the drum.
@@ -49,7 +51,7 @@ pub type Strip {
 
 spec fn has_each_moment(poses: Poses, drum: Drum) -> Bool {
   poses.figures.size == drum.drawings() and every drawing in 0..poses.figures.size {
-    identical(poses.figures[drawing], figure.draw(poses.run, tick_of(drum, drawing), :right))
+    identical(poses.figures[drawing], figure.draw(poses.run, tick_of(drum, drawing), drum.facing))
   }
 }
 
@@ -87,7 +89,7 @@ fn Poses.new(run: Run, drum: Drum) -> Poses {
   claim result.run == run and has_each_moment(result, drum)
 
   figures =
-    List.filled_by(drum.drawings(), drawing => figure.draw(run, tick_of(drum, drawing), :right))
+    List.filled_by(drum.drawings(), drawing => figure.draw(run, tick_of(drum, drawing), drum.facing))
   extent = figure.extent_of(figures).scaled(run.scale())
   Poses { run, figures, extent }
 }

@@ -4,11 +4,12 @@
 import random
 import test_tabs { BrowserTab, css }
 import ../art/figure
-import ../helpers { open_design, open_paused }
+import ../helpers { hooves_facing, open_design, open_paused }
 import ../rules/animal { Animal, Horns, Species }
 import ../rules/design { Design, Follower }
 import ../rules/drum { Drum, Spin, Travel }
-import ../rules/gait { Foot, Gait }
+import ../rules/facing { Facing }
+import ../rules/gait { Gait }
 import ../rules/ground { Landmark }
 import ../rules/named_gaits { NamedGait }
 import ../rules/point { Point }
@@ -23,6 +24,7 @@ data Cell { shapes: List<Shape>, numeral: Text, width: F64, height: F64, ground:
 
 fn cut_out(tab: BrowserTab) -> List<Cell> {
   sheet = shapes_in(tab, ".printout-strip .paper")
+  expect sheet.all(shape => shape.text.is_empty() or shape.scale == 1.0)
   var cells = List<Cell>()
   for name in ["strip-a", "strip-b", "strip-c"] {
     piece = of_class(sheet, name)
@@ -55,10 +57,9 @@ fn watch(ring: [Cell], drum: Drum) -> List<Cell> {
   expect ring.all(cell => cell.width.is_near(ring[0].width, 1e-9))
   expect (ring.size - drum.slots).abs() == if drum.travel == :advances { 1 } else { 0 }
 
-  // This is in cells. The far wall of a clockwise drum goes to the right, the way that the herd
-  // faces.
+  // This is in cells. The far wall of a clockwise drum goes to the right.
   turn = F64(if drum.spin == :clockwise { ring.size } else { -ring.size }) / F64(drum.slots)
-  gain = turn - turn.round()
+  gain = if drum.facing == :right { turn - turn.round() } else { turn.round() - turn }
   expect if drum.travel == :advances { gain > 0.0 } else { gain == 0.0 }
 
   start = ring.find_where(cell => cell.numeral == "1") else panic("no drawing is numbered 1")
@@ -115,7 +116,7 @@ fn expect_hooves_on_the_ground(film: [Cell], design: Design, runner: Runner) {
     // The hooves are the first four black shapes, and the eye is the last.
     hooves = of_class(cell.animal(runner), "ink-black")
     expect hooves.size == 5
-    for i, foot in [Foot.left_hind, :left_fore, :right_hind, :right_fore] {
+    for i, foot in hooves_facing(design.drum.facing) {
       hoof = hooves[i]
       expect hoof.bottom() <= cell.line_under(runner) + 1e-9
 
@@ -176,7 +177,7 @@ fn expect_whole_animals(film: [Cell], design: Design, runner: Runner) {
   }
 
   for glimpse, cell in film {
-    layers = figure.draw(run, moment(runner, glimpse, film.size), :right)
+    layers = figure.draw(run, moment(runner, glimpse, film.size), design.drum.facing)
     wanted = layers.flat_map(layer => layer.outlines.map(outline => (layer.ink, outline)))
     printed = cell.animal(runner)
     expect printed.size == wanted.size
@@ -228,8 +229,14 @@ fn panels_height(tab: BrowserTab) -> F64 {
 fn expect_a_running_herd(design: Design) { expect_a_strip_for(design, open_design(design)) }
 
 fn expect_a_strip_for(design: Design, tab: BrowserTab) {
-  film = watch(cut_out(tab), design.drum)
+  // A herd that faces left is measured in a mirror, where all of it has to face right.
+  var film = watch(cut_out(tab), design.drum)
+  if design.drum.facing == :left {
+    for edit cell in film { cell.shapes = cell.shapes.map(shape => shape.mirrored()) }
+  }
+
   expect_nothing_cut_off(film)
+  expect film.all(cell => joined(cell.animal(:distant)).middle().x < 0.0)
   expect gaps(film).filter(gap => gap < 0.5) == []
   expect film[0].animal(:distant)[0].scale >= film[0].animal(:leader)[0].scale / 5.0
   expect_ground_to_keep_pace(film, design)
@@ -248,12 +255,13 @@ fn expect_a_strip_for(design: Design, tab: BrowserTab) {
   }
 }
 
-test "the printed herd runs forward on the ground, for each spin and each way of traveling" {
+test "the printed herd runs forward on the ground, for each spin, travel and facing" {
   set_time_limit(120s)
   expect_a_running_herd(Design {
     drum: Drum {
       spin: each(Spin.clockwise, :counterclockwise),
       travel: each(Travel.stays_put, :advances),
+      facing: each(Facing.right, :left),
     },
   })
 }
@@ -404,6 +412,74 @@ test "a random follower runs behind its leader, on the same ground" {
   other = random_design(101 + 2 * seed)
   follower = Follower { animal: other.animal, size: 50 + 10 * seed, timing: other.gait.timing() }
   expect_a_running_herd(Design { ..random_design(20 + seed), follower })
+}
+
+test "a random herd runs to the left, alone or with a follower, on the fewest and the most slots" {
+  set_time_limit(120s)
+  seed = each(0..4)
+  var design = random_design(40 + seed)
+  design.drum = Drum {
+    ..design.drum,
+    slots: if seed < 2 { 8 } else { 16 },
+    travel: :advances,
+    facing: :left,
+  }
+
+  if seed is 1 | 2 {
+    other = random_design(201 + seed)
+    design.follower = Follower {
+      animal: other.animal,
+      size: 35 * seed + 20,
+      timing: other.gait.timing(),
+    }
+  }
+
+  expect_a_running_herd(design)
+}
+
+const leftward = Drum { travel: :stays_put, facing: :left }
+
+// Each hoof that's down: the ink of the leg that it ends, and how many centimeters of ground it is
+// to the right of the middle of the back.
+fn Cell.planted_hooves(self) -> List<(Text, Int)> {
+  stag = @animal(:leader)
+  down = of_class(stag, "ink-black").filter(hoof => hoof.bottom().is_near(@ground, 1e-9))
+  down.map(hoof => {
+    ankle = stag
+        .filter(shape => not shape.classes.has("ink-black"))
+        .min_by(shape => (shape.middle() - hoof.middle()).length())
+      else panic("it has no legs")
+    x = hoof.right() - hoof.width() * 12.0 / 29.0 - hoof.origin.x
+    (ankle.classes[0], (x / hoof.scale.abs()).round().to_int_clamped())
+  })
+}
+
+test "a stag that faces left lands on its near hind leg, and pushes off from its far foreleg" {
+  set_time_limit(120s)
+  tab = open_design(Design { drum: leftward })
+  ring = cut_out(tab)
+  expect ring.map(cell => cell.numeral).join(" ") == "1 2 3 4 5 6 7 8 9 10 11 12"
+  expect ring[0].planted_hooves() == [("ink-coat", 8)]
+  expect ring[8].planted_hooves() == [("ink-shade", -39)]
+  for cell in ring {
+    expect joined(cell.animal(:distant)).left() > 0.0
+    for stag in [cell.animal(:leader), cell.animal(:distant)] {
+      eye = of_class(stag, "ink-black")[4]
+      expect eye.right() < eye.origin.x
+    }
+  }
+
+  expect panels_height(tab) == 33.0
+  expect panels_height(open_design(Design { drum: Drum { travel: :stays_put } })) == 33.0
+}
+
+test "a calf that faces left is on its leader's right" {
+  set_time_limit(120s)
+  design = Design { drum: leftward, follower: Design {}.calf() }
+  tab = open_design(design)
+  expect_a_strip_for(design, tab)
+  expect panels_height(tab) == 21.0
+  expect tab.texts(css(".keeping-up strong")) == ["two strides of 165 cm"]
 }
 
 test "a calf takes two strides to its leader's one, and the grass goes by with both" {

@@ -34,7 +34,7 @@ fn centered(extent: Extent) -> Text { "translate({-extent.middle()} 0)" }
 view Drawing(strip: Strip, drawing: Int) {
   live half_cell = strip.cell_width / strip.layout.scale / 2.0
 
-  <g id="drawing-{drawing}">
+  <g id="drawing-{drawing}" transform="scale({strip.drum.facing.ahead} 1)">
     <use
       class="distant"
       href="#figure-{distant_figure(strip.drum, drawing)}"

@@ -1,5 +1,6 @@
 import test_tabs { BrowserTab, css, open_tab, wait }
-import ../helpers { number, numbers, open_paused }
+import ../helpers { number, numbers, open_design, open_paused }
+import ../rules/design { Design }
 
 with test_tabs
 
@@ -42,6 +43,22 @@ test "the herd does what its button says, whichever way the drum spins" {
   tab = open_paused()
   tab.click(travel)
   tab.click(spin)
+  before = place(tab, 1)
+  tab.click("Step")
+  expect (place(tab, 2) - before).is_near(gain, 0.001)
+}
+
+test "a herd that faces left advances to the left, whichever way the drum spins" {
+  (travel, spin, count, gain) = each(
+    ("Stays put", "Clockwise", 12, 0.0),
+    ("Stays put", "Counterclockwise", 12, 0.0),
+    ("Advances", "Clockwise", 11, -3.797),
+    ("Advances", "Counterclockwise", 13, -3.213),
+  )
+  tab = open_design(Design { drum: Drum { facing: :left } })
+  tab.click(travel)
+  tab.click(spin)
+  expect tab.texts(css(".count strong")) == ["{count} drawings for 12 slots."]
   before = place(tab, 1)
   tab.click("Step")
   expect (place(tab, 2) - before).is_near(gain, 0.001)
