@@ -1,4 +1,5 @@
 // A chart of where one animal's feet land, and when.
+import ../art/figure { Extent }
 import ../art/strip { Poses, tick_of }
 import ../rules/design { Role }
 import ../rules/drum { Drum }
@@ -68,9 +69,16 @@ view Track(run: Run, role: Role) {
   }
 }
 
+fn figure_scale(extent: Extent, drum: Drum) -> F64 {
+  fitting = min(width / F64(drum.drawings()) / extent.width(), 25.0 / extent.top)
+
+  // Facing left, the first one has its head in the margin, which a long neck could overshoot.
+  if drum.facing == :left { min(fitting, (left - 1.0) / extent.right) } else { fitting }
+}
+
 // Each drawing stands over its moment in the herd's stride.
 view Timing(poses: Poses, role: Role, drum: Drum) {
-  live scale = min(width / F64(drum.drawings()) / poses.extent.width(), 25.0 / poses.extent.top)
+  live scale = figure_scale(poses.extent, drum)
 
   <text class="title" x={1.0 - left} y="-36">"Which feet are down in each drawing"</text>
   for row, foot in Foot.all key row {
@@ -86,7 +94,7 @@ view Timing(poses: Poses, role: Role, drum: Drum) {
     x = width * F64(tick_of(drum, drawing)) / F64(ticks_per_stride)
     <use
       href="#{if role == :leader { "figure" } else { "follower" }}-{drawing}"
-      transform="translate({x} -5) scale({@scale})"
+      transform="translate({x} -5) scale({F64(drum.facing.ahead) * @scale} {@scale})"
     />
     <path class="cut" d="M {x} -3 v 44"/>
     <text class="centered" x={x} y="45.5">"{drawing + 1}"</text>

@@ -1,9 +1,11 @@
 import test_tabs { BrowserTab, css, role }
-import ../helpers { number, numbers, open_design, open_paused, open_with_calf }
+import ../helpers { hooves_facing, number, numbers, open_design, open_paused, open_with_calf }
+import ../rules/animal { Animal }
 import ../rules/design { Design, Follower }
 import ../rules/drum { Drum, Spin }
+import ../rules/facing { Facing }
 import ../rules/gait { Gait }
-import ../tracing { Shape, of_class, shapes_in }
+import ../tracing { Shape, joined, of_class, shapes_in }
 
 with test_tabs
 
@@ -70,14 +72,27 @@ test "the prints are measured from the left hind foot's, whenever that lands" {
 
 test "a drawing's line crosses the bars of just the feet that it has on the ground" {
   set_time_limit(120s)
-  (spin, count) = each((Spin.clockwise, 10), (Spin.counterclockwise, 8))
-  tab = open_design(Design { gait: limp, drum: Drum { slots: 9, spin } })
+  (spin, facing, count) = each(
+    (Spin.clockwise, Facing.right, 10),
+    (Spin.counterclockwise, Facing.right, 8),
+    (Spin.clockwise, Facing.left, 8),
+    (Spin.counterclockwise, Facing.left, 10),
+  )
+  tab = open_design(Design { gait: limp, drum: Drum { slots: 9, spin, facing } })
   tab.click(role(:tab, "Footprints"))
-  _ = drawings_with_each_foot_down(shapes_in(tab, ".printout-footprints .paper"), count)
+  _ = drawings_with_each_foot_down(
+    shapes_in(tab, ".printout-footprints .paper"),
+    count,
+    facing: facing,
+  )
 }
 
 // Their numerals, by the bars that their lines cross, which have to agree with their hooves.
-fn drawings_with_each_foot_down(sheet: [Shape], count: Int) -> List<List<Int>> {
+fn drawings_with_each_foot_down(
+  sheet: [Shape],
+  count: Int,
+  facing: Facing = :right,
+) -> List<List<Int>> {
   var numerals = List.filled(4, List<Int>())
 
   // Each figure has four hooves and an eye.
@@ -85,14 +100,15 @@ fn drawings_with_each_foot_down(sheet: [Shape], count: Int) -> List<List<Int>> {
   expect black.size == 5 * count
   for drawing in 0..count {
     x = black[5 * drawing].origin.x
+    expect (black[5 * drawing + 4].left() < x) == (facing == :left)
     expect sheet.any(label => label.text == "{drawing + 1}" and label.left().is_near(x, 1e-6))
     expect of_class(sheet, "cut").any(line => line.height() > 40.0 and line.left().is_near(x, 1e-6))
-    for i, foot in Foot.all {
+    for i, foot in hooves_facing(facing) {
       hoof = black[5 * drawing + i]
       bars = of_class(of_class(sheet, "stance"), "foot-{foot.name}")
       is_down = bars.any(bar => bar.left() <= x < bar.right())
       expect is_down == hoof.bottom().is_near(hoof.origin.y, 1e-6)
-      if is_down { numerals[i].push(drawing + 1) }
+      if is_down { numerals[Int(foot)].push(drawing + 1) }
     }
   }
 
@@ -135,4 +151,50 @@ test "the follower's prints are to the leader's scale, and half as far apart if 
   tab.type("Size", "88")
   expect tab.texts(css(".shown .stride")) == ["One stride is 330 cm, the same as the leader's"]
   expect number(tab, ".shown {second}", "transform") == leaders
+}
+
+test "facing left turns a chart's little animals, and leaves the rest of it as it is" {
+  set_time_limit(120s)
+  (label, feet_down) = each(
+    ("Footprints", "1 2 3, 6 7 8, 3 4 5, 8 9 10"),
+    ("Follower's footprints", "1 2 7 8, 4 10, 2 3 8 9, 5 11"),
+  )
+  charts = [Facing.left, :right].map(facing => {
+    tab = open_design(Design {
+      follower: Design {}.calf(),
+      drum: Drum { travel: :stays_put, facing },
+    })
+
+    tab.click(role(:tab, label))
+    chart = shapes_in(tab, ".shown .paper")
+    numerals = drawings_with_each_foot_down(chart, 12, facing: facing)
+    expect numerals.map(row => row.map(numeral => "{numeral}").join(" ")).join(", ") == feet_down
+    chart
+  })
+
+  expect charts[0].filter(shape => not is_of_an_animal(shape))
+    == charts[1].filter(shape => not is_of_an_animal(shape))
+  expect of_class(charts[0], "ink-coat")[0].scale == -of_class(charts[1], "ink-coat")[0].scale
+}
+
+fn is_of_an_animal(shape: Shape) -> Bool { shape.classes.any(class => class.starts_with("ink-")) }
+
+test "the longest neck stays on the chart, whichever way it faces" {
+  set_time_limit(120s)
+  animal = Animal {
+    ..Animal(:bison),
+    legs: 70,
+    back: 70,
+    neck: 140,
+    bulk: 0,
+    hump: 0,
+    horns: :lyre,
+    horn_length: 100,
+  }
+
+  gait = Gait { ..limp, stance: 64, wanted_stride: 60 }
+  (facing, spin) = each((Facing.left, Spin.clockwise), (Facing.right, Spin.counterclockwise))
+  tab = open_design(Design { animal, gait, drum: Drum { slots: 8, spin, facing } })
+  herd = joined(shapes_in(tab, ".printout-footprints .paper").filter(is_of_an_animal))
+  expect 0.9 < herd.left() and herd.right() < paper.width
 }
