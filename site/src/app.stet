@@ -109,7 +109,7 @@ view Page() {
       on.pointercancel={settle()}
     >
       <div class="studio">
-        <Stage runners={@runners} on.step={player.step(@design.drum)}/>
+        <Stage runners={@runners} facing={@design.drum.facing} on.step={player.step(@design.drum)}/>
         <AnimalPanel design={edit @design} role={edit @chosen}/>
         <GaitPanel design={edit @design} role={@chosen} runners={@runners}/>
       </div>

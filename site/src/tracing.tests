@@ -144,6 +144,11 @@ fn Tracer.contents(edit self, element: Str) -> List<Shape> {
     return [Shape { points: [center - radius, center + radius] }]
   }
 
+  if @tab.count(css("{element}:is(ellipse)")) > 0 {
+    (center, radii) = (@point(element, "cx", "cy"), @point(element, "rx", "ry"))
+    return [Shape { points: [center - radii, center + radii] }]
+  }
+
   var shapes = List<Shape>()
   for child in 1..=@tab.count(css("{element} > *")) {
     shapes.append(@shapes("{element} > :nth-child({child})"))

@@ -4,7 +4,7 @@ import ../art/body { Body }
 import ../art/figure { Extent }
 import ../art/outline { coordinates }
 import ../player
-import ../rules/gait { Foot }
+import ../rules/facing { Facing }
 import ../rules/ground
 import ../rules/run { Run }
 import ../rules/runners { Runners }
@@ -38,7 +38,8 @@ fn description(runners: Runners) -> Text {
   "A {leader} on the move, with a {follower.animal.species.name} behind it"
 }
 
-pub view Stage(runners: Runners, on.step) {
+// The scene is laid out facing right, and is mirrored as a whole if the herd faces left.
+pub view Stage(runners: Runners, facing: Facing, on.step) {
   var shows_bones = false
   live places = lineup(runners)
   live extent = @places.0
@@ -48,38 +49,42 @@ pub view Stage(runners: Runners, on.step) {
 
   <div class="stage">
     <svg
-      viewBox="{@left} {-0.89 * @height} {@width} {@height}"
+      viewBox="{F64(facing.ahead) * @extent.middle() - @width / 2.0} {-0.89 * @height} {@width} {@height}"
       role="img"
       aria-label={description(runners)}
     >
-      <circle class="sun" cx={@left + 0.84 * @width} cy={-0.64 * @height} r={0.13 * @height}/>
-      <path
-        class="hills"
-        transform="translate({@left} 0) scale({@width / 100.0})"
-        d="M0 0V-8Q12-16 27-9T55-7T82-10T100-7V0Z"
-      />
-      <rect class="earth" x={@left} width={@width} height={@height}/>
-      <Prints run={runners.leader} left={@left - 10.0}/>
-      if runners.follower is some(run) {
-        <g class="trail" transform="translate({@places.1} 0)">
-          <Prints run={run} left={@left - @places.1 - 10.0}/>
+      <g class="scene" transform="scale({facing.ahead} 1)">
+        <circle class="sun" cx={@left + 0.84 * @width} cy={-0.64 * @height} r={0.13 * @height}/>
+        <path
+          class="hills"
+          transform="translate({@left} 0) scale({@width / 100.0})"
+          d="M0 0V-8Q12-16 27-9T55-7T82-10T100-7V0Z"
+        />
+        <rect class="earth" x={@left} width={@width} height={@height}/>
+        <Prints run={runners.leader} facing={facing} left={@left - 10.0}/>
+        if runners.follower is some(run) {
+          <g class="trail" transform="translate({@places.1} 0)">
+            <Prints run={run} facing={facing} left={@left - @places.1 - 10.0}/>
+          </g>
+        }
+        <Landmarks
+          run={runners.leader}
+          tick={player.tick}
+          left={@left - 40.0}
+          right={@left + @width + 40.0}
+        />
+        <g class="leader">
+          <Runner run={runners.leader} facing={facing} shows_bones={@shows_bones}/>
         </g>
-      }
-      <Landmarks
-        run={runners.leader}
-        tick={player.tick}
-        left={@left - 40.0}
-        right={@left + @width + 40.0}
-      />
-      <g class="leader"><Runner run={runners.leader} shows_bones={@shows_bones}/></g>
-      if runners.follower is some(run) {
-        <g
-          class="follower coat-{run.animal.species.name}"
-          transform="translate({@places.1} 0) scale({run.scale()})"
-        >
-          <Runner run={run} shows_bones={@shows_bones}/>
-        </g>
-      }
+        if runners.follower is some(run) {
+          <g
+            class="follower coat-{run.animal.species.name}"
+            transform="translate({@places.1} 0) scale({run.scale()})"
+          >
+            <Runner run={run} facing={facing} shows_bones={@shows_bones}/>
+          </g>
+        }
+      </g>
     </svg>
     <div class="row">
       <button class="small play" on.click={player.toggle()}>
@@ -106,21 +111,21 @@ pub view Stage(runners: Runners, on.step) {
   </div>
 }
 
-view Runner(run: Run, shows_bones: Bool) {
+view Runner(run: Run, facing: Facing, shows_bones: Bool) {
   <g class="beast" class.faint={shows_bones}>
-    <Beast figure={figure.draw(run, player.tick, :right)}/>
+    <Beast figure={figure.draw(run, player.tick, facing)}/>
   </g>
-  if shows_bones { <Bones body={Body(run, player.tick)}/> }
+  if shows_bones { <Bones body={Body(run, player.tick)} facing={facing}/> }
 }
 
-view Prints(run: Run, left: F64) {
-  for foot in Foot.all {
+view Prints(run: Run, facing: Facing, left: F64) {
+  for foot in facing.feet() {
     for age, x in ground.prints_behind(run, foot, player.tick, left) key age {
       <ellipse
         class="print foot-{foot.name}"
         class.latest={age == 0}
         cx={x}
-        cy={if foot.is_left { 1.5 } else { 3.0 }}
+        cy={if facing.is_near(foot) { 3.0 } else { 1.5 }}
         rx={6.5 * run.scale()}
         ry="1.8"
       />
@@ -128,12 +133,12 @@ view Prints(run: Run, left: F64) {
   }
 }
 
-view Bones(body: Body) {
+view Bones(body: Body, facing: Facing) {
   <path
     class="bones spine"
     d="M {coordinates(body.leg(:left_hind).root)} {coordinates(body.leg(:left_fore).root)}"
   />
-  for foot in Foot.all {
+  for foot in facing.feet() {
     joints = body.leg(foot).joints()
     <path class="bones foot-{foot.name}" d="M {joints.map(coordinates).join(" ")}"/>
     for i, joint in joints key i {

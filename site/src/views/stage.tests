@@ -1,10 +1,9 @@
 import test_tabs { BrowserTab, css, open_blank_tab, wait }
-import ../helpers { number, numbers, open_design, open_paused, open_with_calf }
+import ../helpers { hooves_facing, number, numbers, open_design, open_paused, open_with_calf }
 import ../rules/animal { Animal }
 import ../rules/design { Design, Follower }
 import ../rules/drum { Drum }
-import ../rules/facing { Facing }
-import ../rules/gait { Gait }
+import ../rules/gait { Foot, Gait }
 import ../rules/point { Point }
 import ../rules/run { Tick }
 import ../tracing { joined, of_class, shapes_in, shapes_of }
@@ -117,7 +116,7 @@ test "the follower's bones have its size, and its hooves stand on its own prints
 test "both animals' prints move with one ground, at any speed" {
   tab = open_with_calf()
   if each(false, true) { tab.click("Slow") }
-  prints = [".stage > svg > .latest.foot-left_hind", ".trail .latest.foot-left_hind"]
+  prints = [".stage .scene > .latest.foot-left_hind", ".trail .latest.foot-left_hind"]
   before = prints.map(print => number(tab, print, "cx"))
   tab.click("Play")
   wait(200ms)
@@ -176,9 +175,54 @@ test "the ground and the prints reach the edge of the widest stage, at the short
   })
 
   edge = number(tab, ".stage > svg", "viewBox")
-  oldest_print = ".stage > svg > .foot-left_hind:has(+ .foot-left_fore)"
+  oldest_print = ".stage .scene > .foot-left_hind:has(+ .foot-left_fore)"
   expect number(tab, oldest_print, "cx") < edge + 60.0
   expect number(tab, ".trail + .landmark-tuft", "transform") < edge + 60.0
+}
+
+test "facing left, the calf is on the right, the prints trail that way, and the bones lie on the legs" {
+  set_time_limit(120s)
+  tab = open_design(Design {
+    follower: Design {}.calf(),
+    drum: Drum { travel: :stays_put, facing: :left },
+  })
+
+  tab.click("Bones")
+  frame = numbers(tab, ".stage > svg", "viewBox")
+  var times_planted = 0
+  for _ in 0..4 {
+    tab.click("Step")
+    scene = shapes_in(tab, ".stage > svg")
+    (leader, follower) = (of_class(scene, "leader"), of_class(scene, "follower"))
+    (stag, calf, earth) = (joined(leader), joined(follower), of_class(scene, "earth")[0])
+    expect earth.left().is_near(frame[0], 1e-9) and earth.width().is_near(frame[2], 1e-9)
+    expect earth.left() < stag.left()
+      and stag.right() < calf.left()
+      and calf.right() < earth.right()
+
+    for (animal, is_trail) in [(leader, false), (follower, true)] {
+      black = of_class(animal, "ink-black")
+      expect black[4].right() < black[4].origin.x
+      for i, foot in hooves_facing(:left) {
+        // The far legs' bones are drawn first too, and the spine comes before them.
+        bones = of_class(animal, "bones")[i + 1]
+        expect bones.classes.has("foot-{foot.name}")
+        expect (bones.points[4] - black[i].middle()).length() < 4.0
+
+        prints = of_class(of_class(scene, "print"), "foot-{foot.name}")
+          .filter(print => print.classes.has("trail") == is_trail)
+          .map(print => print.middle())
+        expect prints.all(print => print.y.is_near(if i < 2 { 1.5 } else { 3.0 }, 1e-9))
+        expect prints.size > 0 and prints[1..].all(print => print.x > prints[0].x)
+        if black[i].bottom() != 0.0 { continue }
+        times_planted += 1
+        expect black[i].left() < prints[0].x < black[i].right()
+      }
+    }
+  }
+
+  // Each animal has five hooves down over drawings 2 to 5.
+  expect times_planted == 10
 }
 
 test "the page starts paused for someone who has asked for less motion" {
