@@ -175,6 +175,16 @@ test("the strip has the same colors from a dark screen", async () => {
   checkStrip(await page.print("strip"), "Stag")
 })
 
+test("a herd that faces left has the same inks, and every word still shows", async () => {
+  const page = await openPage(browser)
+  await page.click("Faces left")
+  const strip = await page.print("strip")
+  ok(strip.some(mark => mark.text?.includes("13 drawings")), "the herd wasn't turned")
+  checkStrip(strip, "Stag")
+  checkLinesAndWords(strip)
+  checkLinesAndWords(await page.print("footprints"))
+})
+
 function checkFeet(marks) {
   const taken = []
   for (const foot of ["left_hind", "left_fore", "right_hind", "right_fore"]) {

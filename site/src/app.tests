@@ -2,8 +2,9 @@ import codec
 import json
 import random
 import test_tabs { BrowserTab, css, open_tab }
-import ./helpers { open_paused }
+import ./helpers { is_pressed, open_paused }
 import ./rules/animal { Animal }
+import ./tracing { shapes_in }
 
 with test_tabs
 
@@ -145,6 +146,52 @@ test "a follower is undone, saved and shared, and choosing an animal is no step"
   expect followers_size(open_tab("/?{link.cut('?').1 else ""}", browser: "friend")) == "80"
   tab.reload()
   expect followers_size(tab) == "80"
+}
+
+test "turning the herd is one step to undo, even if it's chosen twice, and is saved and shared" {
+  tab = open_paused()
+  tab.click("Stays put")
+  expect is_pressed(tab, "Faces right") and not is_pressed(tab, "Faces left")
+  tab.click("Faces left")
+  tab.click("Faces left")
+  tab.click("Undo")
+  expect is_pressed(tab, "Faces right") and is_pressed(tab, "Stays put")
+  tab.click("Redo")
+  tab.click("Copy link")
+  link = tab.copied() else ""
+  tab.reload()
+  for shown in [tab, open_tab("/?{link.cut('?').1 else ""}", browser: "friend")] {
+    expect is_pressed(shown, "Faces left") and not is_pressed(shown, "Faces right")
+  }
+}
+
+test "turning the herd moves no other control, and leaves the species' pictures alone" {
+  set_time_limit(120s)
+  tab = open_paused()
+  tab.click("Add a follower")
+  tab.click("Canter")
+  pressed = css(".bench [aria-pressed=true]")
+  (readings, buttons) = (tab.texts(css(".reading")), tab.texts(pressed))
+  pictures = [".species", ".footfalls"].map(part => shapes_in(tab, part))
+  tab.click("Faces left")
+  expect tab.texts(css(".reading")) == readings
+  expect tab.texts(pressed) == buttons.map(label => label.replace("Faces right", "Faces left"))
+  expect [".species", ".footfalls"].map(part => shapes_in(tab, part)) == pictures
+}
+
+test "the herd can be turned by keyboard, and by a finger on a phone" {
+  set_time_limit(120s)
+  tab = open_paused()
+  tab.resize(360, 640)
+  tab.focus("Stride")
+  tab.press("tab")
+  tab.press("enter")
+  expect tab.is_focused("Faces left") and is_pressed(tab, "Faces left")
+  expect not tab.overflows_horizontally(css("html"))
+  tab.tap("Faces right")
+  expect is_pressed(tab, "Faces right")
+  tab.click("Undo")
+  expect is_pressed(tab, "Faces left")
 }
 
 test "a link whose follower has a size of 49 is refused" {

@@ -3,7 +3,7 @@
 import codec
 import sha256
 import test_tabs { BrowserTab, css }
-import ./helpers { open_paused }
+import ./helpers { is_pressed, open_paused }
 import ./tracing { shapes_in }
 
 with test_tabs
@@ -65,6 +65,7 @@ test "an earlier save or link of a bison with a calf prints the six sheets that 
     open_saved(text)
   }
 
+  expect is_pressed(tab, "Faces right")
   labels = ["Strip", "Wall", "More wall", "Base", "Footprints", "Follower's footprints"]
   expect labels.map(label => fingerprint(tab, label))
     == ["745590af", "da567b60", "81446e0d", "8ef42acf", "59948314", "7d8a960a"]
@@ -73,7 +74,7 @@ test "an earlier save or link of a bison with a calf prints the six sheets that 
 test "Undo reaches the designs that an earlier page kept" {
   tab = open_saved(written(bison, 10))
   tab.click("Undo")
-  expect tab.value("Hump") == "90" and tab.value("Slots") == "12"
+  expect tab.value("Hump") == "90" and tab.value("Slots") == "12" and is_pressed(tab, "Faces right")
   tab.click("Undo")
   expect tab.value("Hump") == "15" and tab.is_disabled("Undo")
 }

@@ -18,6 +18,10 @@ pub fn open_with_calf() -> BrowserTab {
 
 pub fn open_design(design: Design) -> BrowserTab { open_paused("/?herd={design.code()}") }
 
+pub fn is_pressed(tab: BrowserTab, button: Str) -> Bool {
+  tab.attribute(button, "aria-pressed") == "true"
+}
+
 // Whose each of a figure's hooves is, from the back of the picture to the front.
 pub fn hooves_facing(facing: Facing) -> List<Foot> {
   left: List<Foot> = [:left_hind, :left_fore]

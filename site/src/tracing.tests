@@ -83,6 +83,7 @@ fn transformed(point: Point, name: Str, numbers: [F64]) -> Point {
     ("translate", [x, y]) => point + Point(x, y)
     ("scale", [factor]) => point * factor
     ("scale", [x, y]) => Point(point.x * x, point.y * y)
+    ("matrix", [a, b, c, d, x, y]) => Point(a, b) * point.x + Point(c, d) * point.y + Point(x, y)
     ("rotate", [degrees]) =>
       point * degrees.to_radians().cos() + point.across() * degrees.to_radians().sin()
     else => panic("can't trace the transform {name}")

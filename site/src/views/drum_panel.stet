@@ -1,6 +1,7 @@
 // The controls for the drum, and the count of drawings that follows from them.
 import ../art/strip { Strip }
 import ../rules/drum { Drum, Spin, Travel, fewest_slots, most_slots, narrowest, widest }
+import ../rules/facing { Facing }
 import ./drum_picture { DrumPicture }
 import ./slider { Slider }
 
@@ -19,6 +20,14 @@ pub view DrumPanel(edit drum: Drum, strip: Strip) {
       <figcaption class="hint">"Drag the drum to turn it by hand."</figcaption>
     </figure>
     <div class="panel">
+      <div class="chips" role="group" aria-label="The way that the herd faces">
+        <span>"Way"</span>
+        for facing in Facing.all {
+          <button class="small" aria-pressed={facing == @drum.facing} on.click={@drum.facing = facing}>
+            {facing.label}
+          </button>
+        }
+      </div>
       <div class="chips" role="group" aria-label="The herd">
         <span>"Herd"</span>
         for travel in Travel.all {

@@ -46,3 +46,21 @@ test "the near animals stand on the ground's line, and the distant ones on the h
     expect lowest_hoof.is_near(of_class(shapes, line)[0].top(), 1e-9)
   }
 }
+
+test "every animal faces the way that was chosen, on the stage, in both previews and on paper" {
+  set_time_limit(120s)
+  tab = open_paused()
+  tab.click("Add a follower")
+  tab.type("Slots", "8")
+  for (choice, ahead) in [("Faces left", -1.0), ("Faces right", 1.0)] {
+    tab.click(choice)
+    for picture in [".stage > svg", ".herd svg", ".drum use:first-of-type", ".sheets"] {
+      // Each animal's fifth black shape is its eye, which is ahead of the middle of its back.
+      black = of_class(shapes_in(tab, picture), "ink-black")
+      expect black.size >= 10
+      for i in 4..black.size by 5 {
+        expect (black[i].middle().x - black[i].origin.x) * ahead > 0.0
+      }
+    }
+  }
+}

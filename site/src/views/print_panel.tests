@@ -1,4 +1,4 @@
-import test_tabs { BoundingBox, css }
+import test_tabs { BoundingBox, BrowserTab, css }
 import ../helpers { open_paused, open_with_calf }
 import ../tracing { Shape, joined, of_class, shapes_in }
 
@@ -48,6 +48,26 @@ test "a follower changes nothing on the drum's sheets, or in the order of the dr
   expect tab.texts(css(".numeral")) == numerals and numerals.size == 13
 }
 
+test "turning the herd changes nothing on the sheets for the wall and the base" {
+  set_time_limit(120s)
+  (travel, spin) = (each("Stays put", "Advances"), each("Counterclockwise", "Clockwise"))
+  tab = open_paused()
+  tab.click(travel)
+  tab.click(spin)
+  before = drum_sheets(tab)
+  tab.click("Faces left")
+  expect drum_sheets(tab) == before
+  expect before[2].any(shape => shape.text == "Spin {spin.lower_ascii()}")
+}
+
+// Each is shown in turn, so that its words are traced too.
+fn drum_sheets(tab: BrowserTab) -> List<List<Shape>> {
+  ["Wall", "More wall", "Base"].map(label => {
+    tab.click(label)
+    shapes_in(tab, ".shown .paper")
+  })
+}
+
 // Whether a shape, which is in millimeters from the corner of `frame`, has a box's four edges.
 fn is_traced_by(shape: Shape, box: BoundingBox, frame: BoundingBox, tolerance: F64) -> Bool {
   (left, top) = (box.x - frame.x, box.y - frame.y)
@@ -76,6 +96,7 @@ test "the browser prints each part where a tracing of its sheet has it" {
 test "the browser prints each drawing where a tracing has it" {
   set_time_limit(120s)
   tab = open_paused()
+  tab.click(each("Faces right", "Faces left"))
   tab.set_printing(true)
   piece = tab.bounding_box(css(".strip-a .sky"))
   for i, box in tab.bounding_boxes(css(".strip-a use")) {
