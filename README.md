@@ -25,7 +25,7 @@ It's written in Stet, whose pages are experimental. It has only been tried in Ch
 - **A follower adds a sixth sheet,** with its tracks to the leader's scale. Its bars span the leader's stride, so they come twice if it takes two. It never changes the drum's sheets, or the count and order of the drawings. A design without one prints as it did before there were followers.
 - **Choosing "Leader" or "Follower" isn't part of the design.** It isn't saved, shared or undone, and the page opens on the leader.
 - **The whole herd faces left or right,** on paper as on screen. Facing left turns the scene round on the stage, in the previews and in each drawing: a follower is on its leader's right, and the distant animal is on the right of its cell. The left legs are then the near ones, and the right legs the darker ones behind. Words and numbers are never mirrored.
-- **Turning the herd moves no other control,** and changes nothing on the sheets for the wall and the base, so the new strip fits a drum that's already built. On the charts, the little animals turn, but the tracks and bars still read from left to right, as the footfall sliders do. The species buttons always face right.
+- **Turning the herd moves no other control,** and changes nothing on the sheets for the wall and the base, so the new strip fits a drum that's already built. On the charts, the little animals turn, and shrink a little if the first one's head would leave the paper, but the tracks and bars still read from left to right, as the footfall sliders do. The species buttons always face right.
 - **The way that the herd faces is part of the design.** It's saved, shared and undone with the rest. A save or a link from before there was a choice faces right, and a herd that faces right prints as it did then.
 - **What has to be cut out or told apart shows in print.** Each slot shows against the wall, dark or not. Each species has its own coat, with darker far legs, and is paler in the distance. On the chart, each foot's prints and bar have a color of their own.
 - **"See the sheets" takes the keyboard along,** so that the next Tab reaches Print.
@@ -39,17 +39,17 @@ It's written in Stet, whose pages are experimental. It has only been tried in Ch
 
 ## What's proved
 
-These are proved for every build, size, gait and drum that the page accepts, at each of a stride's 10,000 moments. They hold for the leader and the follower alike. A follower is worked out at full size, and it's only tested that the views then scale it by its Size.
+These are proved for every build, size, gait and drum that the page accepts, at each of a stride's 10,000 moments. They hold for the leader and the follower alike. A follower is worked out at full size, and it's only tested that the views then scale it by its Size. Likewise, everything is worked out running to the right, and it's only tested that the views mirror it for a herd that faces left.
 
 - **Bones keep their lengths.** That's the back and the four bones of each leg, which have the lengths that the sliders ask for, to within rounding. The legs stay joined to the back. Below the elbow or stifle, the lines that a leg is drawn around keep their lengths too, and stay joined. (`leg_in_cm`, `back_keeps_its_length`, `Body.new` and `Body.segments`)
 - **Planted feet move with the ground.** A foot that's down is on the ground and on its print, and goes back at the ground's speed, even as the loop starts over. No foot goes below the ground, and a swinging foot is at least 2 cm above it at full size, apart from the first and last tenth of its swing. Leader and follower have one ground, so their planted feet go back together. (`leg_in_cm`, `feet_never_skid` and `planted_feet_keep_together`)
-- **A figure leaves nothing out.** It has the outlines that the body gives for each of the four legs and hooves, and for the trunk, neck and head. (`figure.draw`)
-- **A stationary herd has as many drawings as slots, and a traveling one has one more or one fewer.** From one slot to the next, each animal is replaced by the next drawing of its stride: in the same place if the herd stays put, and a little ahead if it advances, for either spin. That takes as given which way each spin moves the far wall, and which way the animals face. (`Drum.drawings` and `herd_runs_forward`)
+- **A figure leaves nothing out.** It has the outlines that the body gives for each of the four legs and hooves, and for the trunk, neck and head. The legs on the side that we see are in the coat's ink, and the other two are in the darker one, at the very back. All of a strip's figures show the side that was chosen. (`figure.draw` and `Strip`)
+- **A stationary herd has as many drawings as slots, and a traveling one has one more or one fewer.** From one slot to the next, each animal is replaced by the next drawing of its stride: in the same place if the herd stays put, and a little further in the way that was chosen if it advances, for either spin and either way. That takes as given which way each spin moves the far wall. (`Drum.drawings` and `herd_runs_forward`)
 - **The drawings run forward.** Each of the strip's figures is an even step later in the stride than the one before, and the last leads into the first. So are the figures that are chosen for the distant animal. The follower's are at the same moments as the leader's. (`Strip` and `both_animals_run_forward`)
 - **The animals are kept apart.** The box round all of the follower's drawings is at least 0.55 mm behind the leader's. Each of the small boxes that cover those two, in all their drawings, is at least 0.55 mm behind or ahead of the box round the distant one, or that far below the horizon. The near animals' box and the distant one's are inside the cell. The near ones have at least four fifths of the size at which they'd fill the cell, nose to tail, and the distant one at least a fifth of the leader's. It's only tested that the boxes cover the curves, that nothing hangs below an animal's ground, and that the six species keep their full size, alone, in the drum that the page starts with. (`Layout.new`, `cell_for` and `Strip`)
 - **A stride beyond the legs' reach is shortened,** to the longest whole number of centimeters that the leader can do in one stride and any follower in two, and is marked as shortened. Any other stride is left alone. The follower is only named for it if the leader could have gone a centimeter further. It takes two strides only if one is beyond it, and neither animal ever strides beyond its reach. (`Run`, `Runners.new` and `shortening_is_reported`)
 - **Setting one animal's gait leaves the other alone,** and only the leader's brings a stride with it. The same for builds is only tested. (`Design.set_gait`)
-- **The parts' sizes fit.** The wall goes once round the drum, and the strip and the edge of the base are each 1 to 2 mm shorter. Their pieces leave nothing out, stay on their sheets and don't overlap. Neither a tab nor the strip covers a slot, and a sheet fits both A4 and Letter. (`Measures.new` and pieces.stet)
+- **The parts' sizes fit.** The wall goes once round the drum, and the strip and the edge of the base are each 1 to 2 mm shorter. Their pieces leave nothing out, stay on their sheets and don't overlap. Neither a tab nor the strip covers a slot, and a sheet fits both A4 and Letter. Turning the herd changes none of the wall's or the base's sizes, and the new strip fits the old wall. (`Measures.new`, `turning_keeps_the_drum` and pieces.stet)
 - **A gait that's called a walk always has a foot on the ground.** The rest of the naming is only tested. (`name_of`)
 - **The list of replaced designs forgets only its oldest,** and only once it has 1,000. That each save adds to it, and that Undo reads it, is only tested. (`Past.keep`)
 
@@ -58,12 +58,14 @@ The proofs stop at joints, sizes and lists of outlines. None says what shape an 
 ## What's only tested
 
 - **The flesh,** on generated builds and gaits. The neck and the tail keep their lengths, and the trunk, head, horns, lower legs and hooves keep their shapes. There's no gap from the head to a hoof, and nothing dips into the ground, since a tail is at most nine tenths as long as the legs. (body.tests and figure.tests)
-- **The printed strip,** on 35 designs, nine of them with a follower. A test traces its SVG, cuts it out, and follows the herd from slot to slot. Every animal is whole and runs forward. Their planted hooves stand on their own ground's line and go back at its speed, as the grass does, nothing crosses the edge of a cell, any two are at least 0.5 mm apart, and the leader is as tall as the drum's panel says. (spun_strip.tests)
+- **The printed strip,** on 44 designs, of which twelve have a follower and nine face left. A test traces its SVG, cuts it out, and follows the herd from slot to slot. Every animal is whole and runs forward. Their planted hooves stand on their own ground's line and go back at its speed, as the grass does, nothing crosses the edge of a cell, any two are at least 0.5 mm apart, and the leader is as tall as the drum's panel says. (spun_strip.tests)
 - **The gap between the animals' curves,** on generated designs and on extreme builds. (strip.tests)
 - **The printed drum,** at four sizes. Measured along the lines to cut, the wall, base and strip fit together, with evenly spaced slots. (built_drum.tests)
-- **The printed colors,** in the drum that the page starts with. A script has Chromium draw the sheets with their print styles, and reads the pixels: the slots, the lines to cut and fold, the words, each species' inks, the ground and the chart's feet, and a ram's inks behind a stag. It also counts five pages in a PDF, or six with a follower, on A4 and on Letter. (test/printed_colors.mjs)
+- **The printed colors,** in the drum that the page starts with. A script has Chromium draw the sheets with their print styles, and reads the pixels: the slots, the lines to cut and fold, the words, each species' inks, the ground and the chart's feet, a ram's inks behind a stag, and a stag's when it faces left. It also counts five pages in a PDF, or six with a follower, on A4 and on Letter. (test/printed_colors.mjs)
 - **Each chart** has the prints that its animal leaves, and its bars agree with its drawings. The two have one scale.
 - **The stage** keeps both animals whole and apart, on generated designs, with their hooves on their prints.
+- **A herd that's turned** has every animal facing one way, on the stage, in both previews, on the strip and on the charts. The sheets for the wall and the base are the same, to the last word, for each spin and each way of traveling.
+- **A save or a link from before the herd could turn** faces right. For a bison with a calf on 10 slots, digests of the six sheets match that page's. (earlier_designs.tests)
 - **A save or a link from before there were followers** opens without one, and Undo reaches what was kept then. For a bison on 10 slots, digests of the five sheets match that page's, so a sheet that's changed on purpose needs a new digest. (earlier_designs.tests)
 - **The previews** have the right drawings, order and spacing, with the hooves on the ground.
 - The bounce follows the footfalls, and no joint jumps as a foot lands or lifts.
