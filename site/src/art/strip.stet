@@ -88,8 +88,10 @@ pub proof fn both_animals_run_forward(drum: Drum, drawing: Int, next: Int) {
 fn Poses.new(run: Run, drum: Drum) -> Poses {
   claim result.run == run and has_each_moment(result, drum)
 
-  figures =
-    List.filled_by(drum.drawings(), drawing => figure.draw(run, tick_of(drum, drawing), drum.facing))
+  figures = List.filled_by(
+    drum.drawings(),
+    drawing => figure.draw(run, tick_of(drum, drawing), drum.facing),
+  )
   extent = figure.extent_of(figures).scaled(run.scale())
   Poses { run, figures, extent }
 }

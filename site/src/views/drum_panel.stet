@@ -23,7 +23,11 @@ pub view DrumPanel(edit drum: Drum, strip: Strip) {
       <div class="chips" role="group" aria-label="The way that the herd faces">
         <span>"Way"</span>
         for facing in Facing.all {
-          <button class="small" aria-pressed={facing == @drum.facing} on.click={@drum.facing = facing}>
+          <button
+            class="small"
+            aria-pressed={facing == @drum.facing}
+            on.click={@drum.facing = facing}
+          >
             {facing.label}
           </button>
         }
