@@ -1,0 +1,25 @@
+# Reviews
+
+## 2027-01-08, at ce2a3e7
+
+**No bug was found.**
+
+### What was tried
+
+- **Extreme designs,** with most sliders at one end or the other. Of 12,000 animals, at 100 moments each, none went into the ground or would leave the stage. None of 10,000 strips panicked, and two thirds of those had a follower.
+- **The built page, in Chromium.** 250 more such designs, facing either way, had the count of drawings and the stride that the rules give. Nothing ran off a sheet, and nothing covered a chart's words. Four went to a PDF, with five or six pages as they should.
+- **Saving and getting back:** Undo and Redo by key after a reload, all 1,000 kept designs, the browser's Back button, a first change to a linked herd, and a list of kept designs that was cut short. A full storage gives a notice, which isn't printed.
+- **Links** that were empty, out of range or deeply nested, or had a full stop, a fragment or a tracking parameter on the end.
+- **The controls:** every step from Walk to Gallop by key, letting go of the drum outside its picture, and a phone's screen in dark mode.
+
+No other browser was tried, and nothing was put on paper.
+
+### For the owner to decide
+
+README.md allows each of these, so none counts as a bug. The one most likely to hurt is first.
+
+1. **Holding an arrow key can push an earlier herd out for good.** Each repeat of the key counts as one of the 1,000 designs that are kept, though a whole drag counts as one. Make a giraffe with a neck of 77, and choose Bison. Choose Gallop, and hold Left on Stride to its end. Then choose Walk, Trot and Canter in turn, holding Right to the end after each. That's 1,090 repeats, or under a minute. After a reload, 1,000 presses of Undo never reach the giraffe, and nothing warned of it. Should a held key be one step?
+2. **An advancing herd can slide over its ground.** Choose Walk on the page as it starts. At each slot the stag gains 3.8 mm but steps only 2.0 mm, so its planted hooves and the grass slide 1.8 mm forward. With a calf they slide 2.4 mm, which is more than the 1.4 mm that it steps. The page doesn't mention it. Should it, or suggest "Stays put"?
+3. **A follower that takes two strides gets few drawings for each.** Add a follower, and choose Bound, "Stays put" and 8 slots. It has four drawings to a stride, and its right fore is down in none of them. Should the page suggest more slots?
+4. **A long pair can print too small to make out.** Two bison at full size, with legs of 70, backs of 160 and necks of 140, on 16 slots and 120 mm, are as little as 2 mm high. The drum's panel gives that height, but not as a warning. Should it warn below some size?
+5. **A damaged list of earlier designs is dropped without a word.** With its last five characters cut off, the page opens on the saved herd, with Undo disabled and no notice. The damaged text is set aside in the browser's storage, but the page can't reach it. This took editing the storage by hand.
