@@ -39,21 +39,24 @@ It's written in Stet, whose pages are experimental. It has only been tried in Ch
 
 ## What's proved
 
-These are proved for every build, size, gait and drum that the page accepts, at each of a stride's 10,000 moments. They hold for the leader and the follower alike. A follower is worked out at full size, and it's only tested that the views then scale it by its Size. Likewise, everything is worked out running to the right, and it's only tested that the views mirror it for a herd that faces left.
+These rules are proved for every design that the page accepts, for leader and follower alike, at each of a stride's 10,000 moments.
 
-- **Bones keep their lengths.** That's the back and the four bones of each leg, which have the lengths that the sliders ask for, to within rounding. The legs stay joined to the back. Below the elbow or stifle, the lines that a leg is drawn around keep their lengths too, and stay joined. (`leg_in_cm`, `back_keeps_its_length`, `Body.new` and `Body.segments`)
-- **Planted feet move with the ground.** A foot that's down is on the ground and on its print, and goes back at the ground's speed, even as the loop starts over. No foot goes below the ground, and a swinging foot is at least 2 cm above it at full size, apart from the first and last tenth of its swing. Leader and follower have one ground, so their planted feet go back together. (`leg_in_cm`, `feet_never_skid` and `planted_feet_keep_together`)
-- **A figure leaves nothing out.** It has the outlines that the body gives for each of the four legs and hooves, and for the trunk, neck and head. The legs on the side that we see are in the coat's ink, and the other two are in the darker one, at the very back. All of a strip's figures show the side that was chosen. (`figure.draw` and `Strip`)
-- **A stationary herd has as many drawings as slots, and a traveling one has one more or one fewer.** From one slot to the next, each animal is replaced by the next drawing of its stride: in the same place if the herd stays put, and a little further in the way that was chosen if it advances, for either spin and either way. That takes as given which way each spin moves the far wall. (`Drum.drawings` and `herd_runs_forward`)
-- **The drawings run forward.** Each of the strip's figures is an even step later in the stride than the one before, and the last leads into the first. So are the figures that are chosen for the distant animal. The follower's are at the same moments as the leader's. (`Strip` and `both_animals_run_forward`)
-- **The animals are kept apart.** The box round all of the follower's drawings is at least 0.55 mm behind the leader's. Each of the small boxes that cover those two, in all their drawings, is at least 0.55 mm behind or ahead of the box round the distant one, or that far below the horizon. The near animals' box and the distant one's are inside the cell. The near ones have at least four fifths of the size at which they'd fill the cell, nose to tail, and the distant one at least a fifth of the leader's. It's only tested that the boxes cover the curves, that nothing hangs below an animal's ground, and that the six species keep their full size, alone, in the drum that the page starts with. (`Layout.new`, `cell_for` and `Strip`)
-- **A stride beyond the legs' reach is shortened,** to the longest whole number of centimeters that the leader can do in one stride and any follower in two, and is marked as shortened. Any other stride is left alone. The follower is only named for it if the leader could have gone a centimeter further. It takes two strides only if one is beyond it, and neither animal ever strides beyond its reach. (`Run`, `Runners.new` and `shortening_is_reported`)
-- **Setting one animal's gait leaves the other alone,** and only the leader's brings a stride with it. The same for builds is only tested. (`Design.set_gait`)
-- **The parts' sizes fit.** The wall goes once round the drum, and the strip and the edge of the base are each 1 to 2 mm shorter. Their pieces leave nothing out, stay on their sheets and don't overlap. Neither a tab nor the strip covers a slot, and a sheet fits both A4 and Letter. Turning the herd changes none of the wall's or the base's sizes, and the new strip fits the old wall. (`Measures.new`, `turning_keeps_the_drum` and pieces.stet)
+The proofs are about the numbers behind the pictures: where the joints are, which drawing comes next, and how large each part is. **It's only tested that the screen and the sheets show those numbers.** That includes the shape of the flesh, scaling a follower to its Size, and mirroring a herd that faces left. No proof rules out a crash.
+
+- **Bones keep their lengths.** The back and the four bones of each leg have the lengths that the sliders ask for, to within rounding, and the legs stay joined to the back. The lines that the lower legs are drawn around keep their lengths too, and stay joined. (`leg_in_cm`, `back_keeps_its_length`, `Body.new` and `Body.segments`)
+- **Planted feet move with the ground.** A foot that's down stays where it landed, and goes back at the ground's speed, even as the loop starts over. That speed is the same for leader and follower. It's only tested that the grass, the stones and the footprints keep pace. (`leg_in_cm`, `feet_never_skid` and `planted_feet_keep_together`)
+- **Feet don't sink or drag.** No foot goes below the ground. A swinging foot is at least 2 cm above it at full size, apart from the first and last tenth of its swing. (`leg_in_cm`)
+- **Each animal has four legs and hooves, a trunk, a neck and a head.** The legs on the side that we see have the coat's color, and the other two are darker and behind. Every animal on a strip shows the same side, which is the one that was chosen. It's only tested that horns, ears, tails and markings are drawn. (`figure.draw` and `Strip`)
+- **A stationary herd has as many drawings as slots, and a traveling one has one more or one fewer.** From one slot to the next, each animal is replaced by the next drawing of its stride. That's in the same place if the herd stays put, and a little further the way it faces if it advances. The proof assumes that a clockwise spin moves the far wall to the viewer's right. (`Drum.drawings` and `herd_runs_forward`)
+- **The drawings run forward.** Each is an even step later in the stride than the one before, and the last leads into the first. That goes for the distant animal too, and the follower is drawn at the same moments as the leader. (`Strip` and `both_animals_run_forward`)
+- **The animals in a drawing keep apart, and stay inside their cell.** This is proved of boxes round the animals, with at least 0.55 mm between one animal's and another's. It's only tested that the boxes cover the animals, and that nothing hangs below an animal's ground. (`Layout.new`, `cell_for` and `Strip`)
+- **The animals shrink only so far to make room.** The near ones keep four fifths of the size at which their boxes would fill the cell, nose to tail, and the distant one keeps a fifth of the leader's size. It's only tested that the boxes fit snugly, and that each species keeps its full size when it's alone in the drum that the page starts with. (`Layout.new` and `Strip`)
+- **A stride beyond the legs' reach is shortened,** and marked as shortened. It becomes the longest whole number of centimeters that the leader can do in one stride and any follower in two. Any other stride is left alone. The follower's legs are given as the reason only if the leader could have gone further, and the follower takes two strides only if one is beyond its reach. (`Run`, `Runners.new` and `shortening_is_reported`)
+- **Setting one animal's gait leaves the other's settings alone,** and only the leader's gait sets the herd's stride. It's only tested that changing a build leaves the other animal alone. (`Design.set_gait`)
+- **The parts' sizes fit.** The wall goes once round the drum, and the strip and the edge of the base are each 1 to 2 mm shorter. The pieces add up to the whole wall and strip, fit on their sheets and don't overlap. Neither a tab nor the strip covers a slot, and a sheet fits both A4 and Letter. (`Measures.new` and pieces.stet)
+- **A turned herd fits the same drum.** Turning it changes none of the wall's or the base's sizes, and the new strip fits the old wall. (`turning_keeps_the_drum`)
 - **A gait that's called a walk always has a foot on the ground.** The rest of the naming is only tested. (`name_of`)
-- **The list of replaced designs forgets only its oldest,** and only once it has 1,000. That each save adds to it, and that Undo reads it, is only tested. (`Past.keep`)
-
-The proofs stop at joints, sizes and lists of outlines. None says what shape an outline has, or where a view puts it, and none rules out a panic.
+- **The list of earlier designs drops none until it has 1,000,** and then only the first in the list. It's only tested that the list stays in order of age, that each save adds to it, and that Undo reads it. (`Past.keep`)
 
 ## What's only tested
 
