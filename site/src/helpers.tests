@@ -22,6 +22,13 @@ pub fn is_pressed(tab: BrowserTab, button: Str) -> Bool {
   tab.attribute(button, "aria-pressed") == "true"
 }
 
+// The label of every slider on the page, so that one that's added later is tried too.
+pub fn sliders(tab: BrowserTab) -> List<Text> {
+  labels = tab.texts(css(".slider > :first-child")) + ["From a walk to a gallop"]
+  expect labels.size == tab.count(css("input[type=range]"))
+  labels
+}
+
 // Whose each of a figure's hooves is, from the back of the picture to the front.
 pub fn hooves_facing(facing: Facing) -> List<Foot> {
   left: List<Foot> = [:left_hind, :left_fore]
