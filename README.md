@@ -35,6 +35,7 @@ It's written in Stet, whose pages are experimental. It has only been tried in Ch
 - **A leg's reach is three quarters of its length.** That's how far a planted foot may sweep, which all but straightens the leg if the body is at the top of its bounce.
 - **A body may glide** where the walk's rise and the trot's dip cancel. They do if each pair of feet takes even turns and is down for 54% of the time, as at one step between Walk and Trot.
 - **Flesh that spans a joint may stretch.** That's the muscle at the top of each leg, and the neck's skin.
+- **Scrolling never changes the design.** A slider jumps to a finger that lands on it, but if the touch becomes a swipe, every control and picture goes back, and the save, Undo and Redo are untouched. A tap or a sideways drag is one step. A touch that's interrupted is saved if it had dragged sideways, by more than 15 pixels, and otherwise changes nothing.
 - **Undo is the way back to an earlier herd.** It takes a press for each design since, and there's no list of named herds. A browser that's killed can lose its last minute of saves.
 
 ## What's proved
@@ -73,7 +74,8 @@ The proofs are about the numbers behind the pictures: where the joints are, whic
 - **The previews** have the right drawings, order and spacing, with the hooves on the ground.
 - The bounce follows the footfalls, and no joint jumps as a foot lands or lifts.
 - The names of the gaits, which come in order from a walk to a gallop. A walk also needs each foot down for half of the stride.
-- The controls, saving, undoing and links. A drag is saved however it ends, no mix of tabs, links and reloads loses a design, and the keyboard's focus stays in sight, even when a button scrolls the page.
+- **A swipe changes nothing,** from each slider, on an emulated phone. Two of them are also tried with swipes that go down or diagonally, wobble, veer or are interrupted. (touch.tests)
+- The controls, saving, undoing and links. A sideways drag is saved however it ends, no mix of tabs, links and reloads loses a design, and the keyboard's focus stays in sight, even when a button scrolls the page.
 
 A tracing doesn't see the style sheets, so for the design that the page starts with, some of its parts are compared with what Chromium lays out for printing. No test looks at the colors of the stage or the controls.
 
@@ -87,7 +89,7 @@ The proof that the animals are kept apart needs their boxes to be of a sensible 
 
 ## The code
 
-In site/src, rules/ has the gaits, the shared stride, the skeleton, the drum and what's saved, with their claims. art/ puts flesh on the skeleton and fits the animals into their cells, views/ has the panels, and sheets/ has what's printed. app.stet holds the design, and player.stet the clock. test/ has the script that reads the printed colors, since a page test can only read a canvas's.
+In site/src, rules/ has the gaits, the shared stride, the skeleton, the drum and what's saved, with their claims. art/ puts flesh on the skeleton and fits the animals into their cells, views/ has the panels, and sheets/ has what's printed. app.stet holds the design, player.stet the clock, and touch.stet the fingers that are down. test/ has the script that reads the printed colors, since a page test can only read a canvas's.
 
 It uses Stet's look, icons, tabs, toasts, shortcuts and extra/undo. It leaves out two parts that might seem to fit:
 

@@ -10,6 +10,7 @@ import ./player
 import ./rules/design { Design, Role }
 import ./rules/past { Past }
 import ./rules/runners { Runners }
+import ./touch
 import ./views/animal_panel { AnimalPanel }
 import ./views/drawings { Definitions }
 import ./views/drum_panel { DrumPanel }
@@ -71,6 +72,16 @@ fn settle() {
   save()
 }
 
+// While a finger is down, what it has changed may yet turn out to be part of a scroll.
+fn settle_unless_touched() {
+  if not touch.is_down { settle() }
+}
+
+fn cancel_touch() {
+  if touch.may_be_scroll { @design = @settled } else { settle() }
+  touch.cancel()
+}
+
 type Retrace = undo | redo
 
 fn retrace(way: Retrace) {
@@ -91,22 +102,34 @@ const commands = [
 view Page() {
   var listener = shortcuts.Listener()
 
+  // A finger's drag sends no change if it's interrupted, or if it ends where it began.
   <main
     class="coat-{@design.animal.species.name}"
-    on.keydown={if @listener.press(event, commands) is some(way) { retrace(way) }}
+    on.keydown={
+      touch.forget_cancel()
+      if @listener.press(event, commands) is some(way) { retrace(way) }
+    }
+    on.pointerdown={touch.land(event)}
+    on.pointerup={
+      touch.lift(event)
+      settle_unless_touched()
+    }
+    on.pointercancel={cancel_touch()}
+    on.touchend={touch.end(event.handle)}
+    on.touchcancel={touch.end(event.handle)}
   >
     <Masthead/>
     <Definitions strip={@strip}/>
     <Herd strip={@strip}/>
 
-    // A finger's drag sends no change if it's interrupted, or if it ends where it began.
+    // If one element heard both pointerdown and pointermove, it would capture the pointer.
     <div
       class="bench"
       role="presentation"
-      on.click={settle()}
-      on.change={settle()}
-      on.pointerup={settle()}
-      on.pointercancel={settle()}
+      on.pointermove={touch.move(event)}
+      on.input={if touch.is_canceled { @design = @settled }}
+      on.click={settle_unless_touched()}
+      on.change={settle_unless_touched()}
     >
       <div class="studio">
         <Stage runners={@runners} facing={@design.drum.facing} on.step={player.step(@design.drum)}/>

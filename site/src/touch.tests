@@ -176,3 +176,10 @@ test "a swipe changes nothing if another finger has come and gone, or takes over
     tab.finger_up(finger: 2)
   })
 }
+
+test "the keys still work if the end of a swipe is never heard" {
+  tab = open_phone()
+  put_and_move(tab, "Legs", [(0.0, -60.0)])
+  tab.press_in("Legs", "left")
+  expect tab.value("Legs") == "119"
+}
