@@ -1,6 +1,9 @@
 // What a key that's held on a slider does to Undo and the save.
-import test_tabs { BrowserTab }
-import ./helpers { open_paused }
+import json
+import test_tabs { BrowserTab, css }
+import ./helpers { open_paused, open_with_calf, sliders }
+import ./rules/design { Design }
+import ./rules/past { Past }
 
 with test_tabs
 
@@ -57,4 +60,80 @@ test "four long holds don't push a giraffe out of the earlier designs" {
   expect tab.value("Left fore") == "38"
   tab.click("Undo")
   expect tab.value("Neck") == "77" and tab.value("Legs") == "160"
+}
+
+fn readings(tab: BrowserTab) -> List<Text> { tab.texts(css(".reading")) }
+
+fn earlier_count(tab: BrowserTab) -> Int {
+  json.decode<Past>(tab.stored(:local, "past") else "").designs.size
+}
+
+test "any key that's held on any slider is one step, and adds one earlier design" {
+  set_time_limit(240s)
+  key = each("left", "right", "up", "down", "pageup", "pagedown", "home", "end")
+  tab = open_with_calf()
+
+  // This leaves every slider room to move both ways.
+  tab.click("Trot")
+  for slider in ["Horns", "Left hind", "Right fore"] { tab.type(slider, "30") }
+  for slider in sliders(tab) {
+    before = readings(tab)
+    tab.store(:local, "past", none)
+    hold(tab, slider, key, 2)
+    held = readings(tab)
+    tab.key_up(key)
+    expect held != before and readings(tab) == held
+    expect earlier_count(tab) == 1
+    tab.click("Undo")
+    expect readings(tab) == before
+  }
+}
+
+fn strides_undone(tab: BrowserTab) -> List<Text> {
+  var strides: List<Text> = [tab.value("Stride")]
+  while tab.is_enabled("Undo") { strides.push(stride_after(tab, "Undo")) }
+  strides
+}
+
+test "what a held key shows is saved at once, and Shift doesn't split its step" {
+  tab = open_paused()
+  hold(tab, "Stride", "left", 4)
+  expect open_paused().value("Stride") == "325"
+  tab.key_down("shift")
+  tab.key_repeat("left")
+  tab.key_up("shift")
+  tab.key_repeat("left")
+  tab.focus("Slots")
+  expect strides_undone(open_paused()) == ["323", "330"]
+}
+
+test "a key that's still down starts a new step after Undo, or on another slider" {
+  tab = open_paused()
+  hold(tab, "Stride", "left", 4)
+  tab.press("ctrl+z")
+  for _ in 0..2 { tab.key_repeat("left") }
+  tab.focus("Legs")
+  for _ in 0..2 { tab.key_repeat("left") }
+  tab.key_up("left")
+  expect tab.value("Legs") == "118"
+  expect strides_undone(tab) == ["328", "328", "330"]
+}
+
+test "a held key doesn't destroy what another tab saves meanwhile" {
+  (tab, other) = (open_paused(), open_paused())
+  hold(tab, "Stride", "left", 4)
+  other.type("Stride", "200")
+  for _ in 0..3 { tab.key_repeat("left") }
+  tab.reload()
+  expect strides_undone(tab) == ["322", "200", "325", "330"]
+}
+
+test "a key that's held on a linked herd is one step, and keeps your own" {
+  tab = open_paused()
+  tab.type("Stride", "200")
+  tab.visit("/?herd={Design {}.code()}")
+  hold(tab, "Stride", "left", 4)
+  tab.key_up("left")
+  expect strides_undone(open_paused()) == ["325", "200", "330"]
+  expect strides_undone(tab) == ["325", "330", "200", "330"]
 }
