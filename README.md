@@ -36,6 +36,7 @@ It's written in Stet, whose pages are experimental. It has only been tried in Ch
 - **A body may glide** where the walk's rise and the trot's dip cancel. They do if each pair of feet takes even turns and is down for 54% of the time, as at one step between Walk and Trot.
 - **Flesh that spans a joint may stretch.** That's the muscle at the top of each leg, and the neck's skin.
 - **Scrolling never changes the design.** A slider jumps to a finger that lands on it, but if the touch becomes a swipe, every control and picture goes back, and the save, Undo and Redo are untouched. A tap or a sideways drag is one step. A touch that's interrupted is saved if it had dragged sideways, by more than 15 pixels, and otherwise changes nothing.
+- **A key that's held is one step to undo,** and adds one earlier design, as a drag does. What it shows is saved at each repeat, so it outlasts a reload. Separate presses are a step each, and a key that's still down begins a new step after Undo, a click or a move of the focus.
 - **Undo is the way back to an earlier herd.** It takes a press for each design since, and there's no list of named herds. A browser that's killed can lose its last minute of saves.
 
 ## What's proved
@@ -75,6 +76,7 @@ The proofs are about the numbers behind the pictures: where the joints are, whic
 - The bounce follows the footfalls, and no joint jumps as a foot lands or lifts.
 - The names of the gaits, which come in order from a walk to a gallop. A walk also needs each foot down for half of the stride.
 - **A swipe changes nothing,** from each slider, on an emulated phone. Two of them are also tried with swipes that go down or diagonally, wobble, veer or are interrupted. (touch.tests)
+- **A held key is one step,** for the arrows, Page Up, Page Down, Home and End, on each slider. (held_key.tests)
 - The controls, saving, undoing and links. A sideways drag is saved however it ends, no mix of tabs, links and reloads loses a design, and the keyboard's focus stays in sight, even when a button scrolls the page.
 
 A tracing doesn't see the style sheets, so for the design that the page starts with, some of its parts are compared with what Chromium lays out for printing. No test looks at the colors of the stage or the controls.
@@ -89,7 +91,7 @@ The proof that the animals are kept apart needs their boxes to be of a sensible 
 
 ## The code
 
-In site/src, rules/ has the gaits, the shared stride, the skeleton, the drum and what's saved, with their claims. art/ puts flesh on the skeleton and fits the animals into their cells, views/ has the panels, and sheets/ has what's printed. app.stet holds the design, player.stet the clock, and touch.stet the fingers that are down. test/ has the script that reads the printed colors, since a page test can only read a canvas's.
+In site/src, rules/ has the gaits, the shared stride, the skeleton, the drum and what's saved, with their claims. art/ puts flesh on the skeleton and fits the animals into their cells, views/ has the panels, and sheets/ has what's printed. app.stet holds the design, player.stet the clock, touch.stet the fingers that are down, and held_key.stet the key. test/ has the script that reads the printed colors, since a page test can only read a canvas's.
 
 It uses Stet's look, icons, tabs, toasts, shortcuts and extra/undo. It leaves out two parts that might seem to fit:
 

@@ -6,6 +6,7 @@ import extra/undo
 import widgets/shortcuts
 import widgets/toasts
 import ./art/strip { Strip }
+import ./held_key
 import ./player
 import ./rules/design { Design, Role }
 import ./rules/past { Past }
@@ -57,7 +58,10 @@ fn save() {
   // What's replaced may be another tab's, which a tab that was frozen hasn't heard of.
   @saved.read_again()
   replaced = copy @saved.value
-  @past.change(it => it.keep(replaced))
+
+  // A held key saves at each repeat, but the designs that it passes through aren't kept.
+  is_passing = held_key.continues_step and replaced == @settled
+  if not is_passing { @past.change(it => it.keep(replaced)) }
   @saved.set(@design)
   @settled = @design
 
@@ -68,8 +72,9 @@ fn save() {
 fn settle() {
   if @design == @settled { return }
 
-  @history.record(@settled)
+  if not held_key.continues_step { @history.record(@settled) }
   save()
+  held_key.note_step()
 }
 
 // While a finger is down, what it has changed may yet turn out to be part of a scroll.
@@ -85,6 +90,7 @@ fn cancel_touch() {
 type Retrace = undo | redo
 
 fn retrace(way: Retrace) {
+  held_key.interrupt()
   settle()
   has_moved = match way {
     :undo => @history.undo(edit @design)
@@ -107,9 +113,15 @@ view Page() {
     class="coat-{@design.animal.species.name}"
     on.keydown={
       touch.forget_cancel()
+      held_key.press(event)
       if @listener.press(event, commands) is some(way) { retrace(way) }
     }
-    on.pointerdown={touch.land(event)}
+    on.keyup={held_key.release()}
+    on.focusout={held_key.interrupt()}
+    on.pointerdown={
+      held_key.interrupt()
+      touch.land(event)
+    }
     on.pointerup={
       touch.lift(event)
       settle_unless_touched()

@@ -75,7 +75,7 @@ test "any key that's held on any slider is one step, and adds one earlier design
 
   // This leaves every slider room to move both ways.
   tab.click("Trot")
-  for slider in ["Horns", "Left hind", "Right fore"] { tab.type(slider, "30") }
+  for slider in ["Horns", "Left hind", "Right fore"] { tab.type(slider, "5") }
   for slider in sliders(tab) {
     before = readings(tab)
     tab.store(:local, "past", none)
