@@ -1,6 +1,6 @@
 // What the page shows and says when it opens on a damaged save.
 import test_tabs { BrowserTab, css }
-import ./helpers { is_pressed, open_paused }
+import ./helpers { Damage, damaged, is_pressed, open_paused }
 
 with test_tabs
 
@@ -50,3 +50,46 @@ test "if both are damaged there are two notices, which aren't printed" {
 }
 
 test "a first visit has no notice" { expect notices(open_paused()) == [] }
+
+fn controls(tab: BrowserTab) -> List<Text> {
+  tab.texts(css(".reading, .bench [aria-pressed=true], .keeping-up"))
+}
+
+// The herd that the page opens on, or the one that Undo then gives, unless there's a notice.
+fn recovered(tab: BrowserTab, key: Str) -> List<Text>? {
+  tab.reload()
+  if notices(tab) == [if key == "design" { herd_notice } else { past_notice }] { return none }
+  if key == "past" { tab.press("ctrl+z") }
+  controls(tab)
+}
+
+test "whatever the damage, a save gives the herd that was put in it, or the page says it can't" {
+  set_time_limit(240s)
+  key = each("design", "past")
+  tab = open_paused()
+  for button in ["Ram", "Faces left", "Add a follower", "Leader"] { tab.click(button) }
+  tab.store(:local, "past", none)
+  tab.click("Walk")
+  sound = ["design", "past"].map(part => (part, tab.stored(:local, part) else panic("it's saved")))
+  text = tab.stored(:local, key) else panic("it's saved")
+  herd = recovered(tab, key)
+  expect herd is not none
+
+  damages = [Damage.changed('1'), :left_out, :changed('x'), :added('0'), :cut_short]
+  for at in 0..text.size by 7 {
+    for (part, kept) in sound { tab.store(:local, part, kept) }
+    tab.store(:local, key, damaged(text, at, damages[at % damages.size]))
+    found = recovered(tab, key)
+    expect found is none or found == herd
+  }
+}
+
+test "a save with one wrong letter in a name, or one wrong digit, gets a notice" {
+  (key, notice) = each(("design", herd_notice), ("past", past_notice))
+  (right, wrong) = each((`"slots":12`, `"slots":13`), (`"slots"`, `"slats"`))
+  tab = open_paused()
+  tab.click("Ram")
+  tab.store(:local, key, (tab.stored(:local, key) else "").replace(right, wrong))
+  tab.reload()
+  expect notices(tab) == [notice]
+}

@@ -43,3 +43,15 @@ pub fn numbers(tab: BrowserTab, selector: Str, name: Str) -> List<F64> {
 }
 
 pub fn number(tab: BrowserTab, selector: Str, name: Str) -> F64 { numbers(tab, selector, name)[0] }
+
+pub type Damage = cut_short | left_out | changed(Char) | added(Char)
+
+// `text` has to be ASCII.
+pub fn damaged(text: Str, at: Int, damage: Damage) -> Text {
+  match damage {
+    :cut_short => text[..at]
+    :left_out => "{text[..at]}{text[at + 1..]}"
+    :changed(letter) => "{text[..at]}{letter}{text[at + 1..]}"
+    :added(letter) => "{text[..at]}{letter}{text[at..]}"
+  }
+}
