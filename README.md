@@ -37,6 +37,7 @@ It's written in Stet, whose pages are experimental. It has only been tried in Ch
 - **Flesh that spans a joint may stretch.** That's the muscle at the top of each leg, and the neck's skin.
 - **Scrolling never changes the design.** A slider jumps to a finger that lands on it, but if the touch becomes a swipe, every control and picture goes back, and the save, Undo and Redo are untouched. A tap or a sideways drag is one step. A touch that's interrupted is saved if it had dragged sideways, by more than 15 pixels, and otherwise changes nothing.
 - **A key that's held is one step to undo,** and adds one earlier design, as a drag does. What it shows is saved at each repeat, so it outlasts a reload. Separate presses are a step each, and a key that's still down begins a new step after Undo, a click or a move of the focus.
+- **A damaged save gets a notice,** one for the herd and one for the earlier designs, and the page uses whichever is sound. The notices aren't printed, and don't come back once a change has been saved.
 - **Undo is the way back to an earlier herd.** It takes a press for each design since, and there's no list of named herds. A browser that's killed can lose its last minute of saves.
 
 ## What's proved
@@ -85,7 +86,7 @@ The previews show one still picture for each slot. A real drum is dimmer, and ma
 
 ## What's checked as it runs
 
-Each number from a slider, a save or a link is checked against its range, so no design gets in that the proofs don't cover. A damaged save starts over. A damaged link is refused, unless the damage only turns one allowed number into another, since a link has no checksum.
+Each number from a slider, a save or a link is checked against its range, so no design gets in that the proofs don't cover. A damaged link is refused, unless the damage only turns one allowed number into another, since a link has no checksum.
 
 The proof that the animals are kept apart needs their boxes to be of a sensible size, up to 10 m each way, and that's checked whenever a strip is made.
 

@@ -43,6 +43,18 @@ fn history_before(current: Design, earlier: Past) -> undo.History<Design> {
   steps
 }
 
+task report_damaged_herd {
+  run while @saved.is_unreadable
+
+  toasts.show("Your saved herd is damaged, so it can't be shown.", kind: :error)
+}
+
+task report_damaged_past {
+  run while @past.is_unreadable
+
+  toasts.show("Your earlier designs are damaged, so Undo can't reach them.", kind: :error)
+}
+
 // A linked herd isn't saved until it's changed, so looking at a friend's doesn't lose your own.
 task open_link {
   code = router.query("herd") else return

@@ -7,7 +7,9 @@ with test_tabs
 const herd_notice = "Your saved herd is damaged, so it can't be shown."
 const past_notice = "Your earlier designs are damaged, so Undo can't reach them."
 
-fn notices(tab: BrowserTab) -> List<Text> { tab.texts(css(".toast")) }
+fn notices(tab: BrowserTab) -> List<Text> {
+  tab.texts(css(".toast")).map(text => text.replace(" ×", "")).sorted()
+}
 
 // Chooses Ram and then Horse, and cuts five characters off the text that's saved under each key.
 fn open_cut_short(keys: [Str]) -> BrowserTab {
@@ -44,7 +46,7 @@ test "damaged earlier designs get a notice, and the saved herd is still shown" {
 
 test "if both are damaged there are two notices, which aren't printed" {
   tab = open_cut_short(["design", "past"])
-  expect notices(tab) == [herd_notice, past_notice]
+  expect notices(tab) == [past_notice, herd_notice]
   tab.set_printing(true)
   expect notices(tab) == []
 }
