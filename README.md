@@ -37,7 +37,7 @@ It's written in Stet, whose pages are experimental. It has only been tried in Ch
 - **Flesh that spans a joint may stretch.** That's the muscle at the top of each leg, and the neck's skin.
 - **Scrolling never changes the design.** A slider jumps to a finger that lands on it, but if the touch becomes a swipe, every control and picture goes back, and the save, Undo and Redo are untouched. A tap or a sideways drag is one step. A touch that's interrupted is saved if it had dragged sideways, by more than 15 pixels, and otherwise changes nothing.
 - **A key that's held is one step to undo,** and adds one earlier design, as a drag does. What it shows is saved at each repeat, so it outlasts a reload. Separate presses are a step each, and a key that's still down begins a new step after Undo, a click or a move of the focus.
-- **A damaged save gets a notice,** one for the herd and one for the earlier designs, and the page uses whichever is sound. The notices aren't printed, and don't come back once a change has been saved.
+- **A damaged save gets a notice,** one for the herd and one for the earlier designs, and the page uses whichever is sound. The notices aren't printed, and don't come back once a change has been saved. Each save has a checksum, so one wrong digit counts as damage too. A save from before there were checksums can't be checked for that, until the next change replaces it.
 - **Undo is the way back to an earlier herd.** It takes a press for each design since, and there's no list of named herds. A browser that's killed can lose its last minute of saves.
 
 ## What's proved
@@ -78,6 +78,7 @@ The proofs are about the numbers behind the pictures: where the joints are, whic
 - The names of the gaits, which come in order from a walk to a gallop. A walk also needs each foot down for half of the stride.
 - **A swipe changes nothing,** from each slider, on an emulated phone. Two of them are also tried with swipes that go down or diagonally, wobble, veer or are interrupted. (touch.tests)
 - **A held key is one step,** for the arrows, Page Up, Page Down, Home and End, on each slider. (held_key.tests)
+- **A damaged save** gives the herd that was put in it, or a notice. That's tried on generated designs, at every place in the text. (checksum.tests and damaged_saves.tests)
 - The controls, saving, undoing and links. A sideways drag is saved however it ends, no mix of tabs, links and reloads loses a design, and the keyboard's focus stays in sight, even when a button scrolls the page.
 
 A tracing doesn't see the style sheets, so for the design that the page starts with, some of its parts are compared with what Chromium lays out for printing. No test looks at the colors of the stage or the controls.

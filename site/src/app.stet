@@ -8,6 +8,7 @@ import widgets/toasts
 import ./art/strip { Strip }
 import ./held_key
 import ./player
+import ./rules/checksum { from_save, to_save }
 import ./rules/design { Design, Role }
 import ./rules/past { Past }
 import ./rules/runners { Runners }
@@ -21,8 +22,8 @@ import ./views/print_panel { PrintPanel }
 import ./views/share_button { ShareButton }
 import ./views/stage { Stage }
 
-live saved = storage.slot("design", Design {})
-live past = storage.slot("past", Past {})
+live saved = storage.slot("design", Design {}, from_text: from_save<Design>, to_text: to_save<Design>)
+live past = storage.slot("past", Past {}, from_text: from_save<Past>, to_text: to_save<Past>)
 var design = @saved.value
 live runners = Runners(@design)
 live strip = Strip(@runners, @design.drum)

@@ -1,0 +1,26 @@
+// Shows up damage to a text that would otherwise read as another design.
+import crc
+import json { Json }
+
+const opening = `{"checksum":"`
+const checksum_size = 8
+
+fn checksum(text: Str) -> Text { crc.crc32(0, text).hex(checksum_size) }
+
+// A record as it's saved. That's its JSON, with a checksum of the other fields in front of them.
+pub fn to_save<T: Json>(record: T) -> Text {
+  fields = json.encode(record)[1..]
+  "{opening}{checksum(fields)}\",{fields}"
+}
+
+// Saves from before there were checksums are read too, but not if a name in them is damaged.
+pub fn from_save<T: Json + Owned>(save: Str) -> T? {
+  var text: Text = save
+  if save.strip_prefix(opening) is some(rest) {
+    (given, some(fields)) = rest.cut_text(`",`) else return none
+    if given != checksum(fields) { return none }
+    text = "\{{fields}"
+  }
+
+  json.decode_strict<T>(text) catch _ { return none }
+}
