@@ -1,5 +1,5 @@
 // Saves, links and a list of replaced designs, just as the page wrote them before it had followers,
-// or before the herd could face left.
+// before the herd could face left, or before they had checksums.
 import codec
 import sha256
 import test_tabs { BrowserTab, css }
@@ -77,4 +77,15 @@ test "Undo reaches the designs that an earlier page kept" {
   expect tab.value("Hump") == "90" and tab.value("Slots") == "12" and is_pressed(tab, "Faces right")
   tab.click("Undo")
   expect tab.value("Hump") == "15" and tab.is_disabled("Undo")
+}
+
+const link_with_no_checksum = "eyJhbmltYWwiOnsic3BlY2llcyI6ImJpc29uIiwibGVncyI6MTEyLCJiYWNrIjoxMTAsIm5lY2siOjQ0LCJidWxrIjoxMDAsImh1bXAiOjkwLCJob3JucyI6ImNyZXNjZW50IiwiaG9ybl9sZW5ndGgiOjMyfSwiZ2FpdCI6eyJsZWZ0X2hpbmQiOjAsImxlZnRfZm9yZSI6MzgsInJpZ2h0X2hpbmQiOjEzLCJyaWdodF9mb3JlIjo1Miwic3RhbmNlIjoyNCwid2FudGVkX3N0cmlkZSI6MzMwfSwiZHJ1bSI6eyJzbG90cyI6MTIsImRpYW1ldGVyIjoxNjAsInRyYXZlbCI6ImFkdmFuY2VzIiwic3BpbiI6ImNvdW50ZXJjbG9ja3dpc2UiLCJmYWNpbmciOiJsZWZ0In0sImZvbGxvd2VyIjp7ImFuaW1hbCI6eyJzcGVjaWVzIjoiYmlzb24iLCJsZWdzIjoxMTIsImJhY2siOjExMCwibmVjayI6NDQsImJ1bGsiOjEwMCwiaHVtcCI6OTAsImhvcm5zIjoiY3Jlc2NlbnQiLCJob3JuX2xlbmd0aCI6MH0sInNpemUiOjYwLCJ0aW1pbmciOnsibGVmdF9oaW5kIjowLCJsZWZ0X2ZvcmUiOjM4LCJyaWdodF9oaW5kIjoxMywicmlnaHRfZm9yZSI6NTIsInN0YW5jZSI6MjR9fX0"
+
+test "an earlier link to a bison with a calf that faces left still opens, with no notice" {
+  tab = open_paused("/?herd={link_with_no_checksum}")
+  expect is_pressed(tab, "Bison")
+    and is_pressed(tab, "Faces left")
+    and tab.count(css(".toast")) == 0
+  tab.click("Follower")
+  expect is_pressed(tab, "Bison") and tab.value("Size") == "60" and tab.value("Horns") == "0"
 }
