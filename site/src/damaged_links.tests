@@ -1,6 +1,6 @@
 // What the page shows and says when it's opened by a damaged link.
 import test_tabs { BrowserTab, css, open_tab }
-import ./helpers { is_pressed, open_paused }
+import ./helpers { Damage, damaged, is_pressed, open_paused }
 
 with test_tabs
 
@@ -21,4 +21,17 @@ test "a link with one wrong letter doesn't open on 13 slots" {
 
   friend.visit("/?herd={herd.replace("IjoxMiwi", "IjoxMywi")}")
   expect friend.value("Slots") == "12" and is_refused(friend)
+}
+
+// These damages get at the address itself, before the page reads the herd.
+test "a link is refused if its herd is empty, or has a character that an address treats specially" {
+  set_time_limit(120s)
+  tab = open_paused()
+  tab.click("Ram")
+  herd = copied_herd(tab)
+  damage = each(Damage.cut_short, :changed('%'), :added('&'), :added('#'), :changed('+'))
+  for at in [0, 1, 3, herd.size - 1] {
+    tab.visit("/?herd={damaged(herd, at, damage)}")
+    expect is_refused(tab)
+  }
 }

@@ -72,3 +72,11 @@ pub fn Design.from_code(code: Str) -> Design? {
   // If a damaged name were skipped, its part of the design would quietly take the default.
   json.decode_strict<Design>(bytes) catch _ { return none }
 }
+
+// One wrong character never turns a link into a link to another herd.
+pub proof fn mistyped_code_never_misleads(design: Design, mistyped: Str, at: Int) {
+  require 0 <= at < design.code().size
+  require mistyped.size == design.code().size
+  require every i in 0..mistyped.size { i == at or mistyped[i] == design.code()[i] }
+  claim Design.from_code(mistyped) is none or Design.from_code(mistyped) == design
+}

@@ -1,3 +1,5 @@
+import ../helpers { Damage, damaged }
+
 test "a design reads back from its code" (design: Design) {
   expect Design.from_code(design.code()) == design
 }
@@ -35,4 +37,26 @@ test "a code faces right unless it says otherwise, and is refused if it faces ne
 
 test "a design with no follower is written without a word about one" {
   expect not json.encode(Design {}).contains("follower")
+}
+
+fn expect_refused_or_same(design: Design, damage: Damage) {
+  code = design.code()
+  for at in 0..code.size {
+    found = Design.from_code(damaged(code, at, damage))
+    expect found is none or found == design
+  }
+}
+
+test "a damaged code is refused, or gives the same design" (design: Design, damage: Damage) {
+  expect_refused_or_same(design, damage)
+}
+
+test "that holds for the starting design, with any key of the keyboard at any place" {
+  set_time_limit(120s)
+  expect_refused_or_same(Design {}, :cut_short)
+  expect_refused_or_same(Design {}, :left_out)
+  for byte in u8(' ')..='~' {
+    expect_refused_or_same(Design {}, :changed(Char(byte)))
+    expect_refused_or_same(Design {}, :added(Char(byte)))
+  }
 }
