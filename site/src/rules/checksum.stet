@@ -24,3 +24,12 @@ pub fn from_save<T: Json + Owned>(save: Str) -> T? {
 
   json.decode_strict<T>(text) catch _ { return none }
 }
+
+// A link's herd, with its checksum. Earlier links have no dots, and this has two, so that one wrong
+// character can't make it pass for one of those.
+pub fn to_link(herd: Str) -> Text { "2.{checksum(herd)}.{herd}" }
+
+pub fn from_link(code: Str) -> Str? {
+  (_, some(herd)) = code.cut_last('.') else return code
+  if code == to_link(herd) { herd } else { none }
+}

@@ -2,6 +2,7 @@
 import codec
 import json { Json }
 import ./animal { Animal, AnimalSize }
+import ./checksum
 import ./drum { Drum }
 import ./gait { Gait, Timing }
 import ./named_gaits { NamedGait }
@@ -64,10 +65,10 @@ pub fn Design.set_gait(edit self, role: Role, gait: Gait) {
 }
 
 // A design as one word, which is safe in an address.
-pub fn Design.code(self) -> Text { codec.base64_url(json.encode(self)) }
+pub fn Design.code(self) -> Text { checksum.to_link(codec.base64_url(json.encode(self))) }
 
 pub fn Design.from_code(code: Str) -> Design? {
-  bytes = try codec.from_base64_exact(code, codec.base64_url_safe)
+  bytes = try codec.from_base64_exact(try checksum.from_link(code), codec.base64_url_safe)
 
   // If a damaged name were skipped, its part of the design would quietly take the default.
   json.decode_strict<Design>(bytes) catch _ { return none }
