@@ -38,6 +38,7 @@ It's written in Stet, whose pages are experimental. It has only been tried in Ch
 - **Scrolling never changes the design.** A slider jumps to a finger that lands on it, but if the touch becomes a swipe, every control and picture goes back, and the save, Undo and Redo are untouched. A tap or a sideways drag is one step. A touch that's interrupted is saved if it had dragged sideways, by more than 15 pixels, and otherwise changes nothing.
 - **A key that's held is one step to undo,** and adds one earlier design, as a drag does. What it shows is saved at each repeat, so it outlasts a reload. Separate presses are a step each, and a key that's still down begins a new step after Undo, a click or a move of the focus.
 - **A damaged save gets a notice,** one for the herd and one for the earlier designs, and the page uses whichever is sound. The notices aren't printed, and don't come back once a change has been saved. Each save has a checksum, so one wrong digit counts as damage too. A save from before there were checksums can't be checked for that, until the next change replaces it.
+- **A damaged link is refused, with a notice,** if its herd is cut short, or has a character changed, added or left out. Links that were copied before there were checksums, whose herds have no dots, open as they always did. Those can't be checked, so one wrong letter in one may open another herd.
 - **Undo is the way back to an earlier herd.** It takes a press for each design since, and there's no list of named herds. A browser that's killed can lose its last minute of saves.
 
 ## What's proved
@@ -59,6 +60,7 @@ The proofs are about the numbers behind the pictures: where the joints are, whic
 - **The parts' sizes fit.** The wall goes once round the drum, and the strip and the edge of the base are each 1 to 2 mm shorter. The pieces add up to the whole wall and strip, fit on their sheets and don't overlap. Neither a tab nor the strip covers a slot, and a sheet fits both A4 and Letter. (`Measures.new` and pieces.stet)
 - **A turned herd fits the same drum.** Turning it changes none of the wall's or the base's sizes, and the new strip fits the old wall. (`turning_keeps_the_drum`)
 - **A gait that's called a walk always has a foot on the ground.** The rest of the naming is only tested. (`name_of`)
+- **A copied link's herd reads back as the same design, and one wrong character never gives another.** That's for any one of its bytes, replaced by any other. It's only tested that a herd is refused if it's cut short, or has a character added or left out, and that the page reads the address and gives its notice. (`code_reads_back` and `mistyped_code_never_misleads`)
 - **The list of earlier designs drops none until it has 1,000,** and then only the first in the list. It's only tested that the list stays in order of age, that each save adds to it, and that Undo reads it. (`Past.keep`)
 
 ## What's only tested
@@ -87,7 +89,7 @@ The previews show one still picture for each slot. A real drum is dimmer, and ma
 
 ## What's checked as it runs
 
-Each number from a slider, a save or a link is checked against its range, so no design gets in that the proofs don't cover. A damaged link is refused, unless the damage only turns one allowed number into another, since a link has no checksum.
+Each number from a slider, a save or a link is checked against its range, so no design gets in that the proofs don't cover.
 
 The proof that the animals are kept apart needs their boxes to be of a sensible size, up to 10 m each way, and that's checked whenever a strip is made.
 

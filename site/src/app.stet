@@ -22,7 +22,9 @@ import ./views/print_panel { PrintPanel }
 import ./views/share_button { ShareButton }
 import ./views/stage { Stage }
 
-live saved = storage.slot("design", Design {}, from_text: from_save<Design>, to_text: to_save<Design>)
+live saved =
+  storage.slot("design", Design {}, from_text: from_save<Design>, to_text: to_save<Design>)
+
 live past = storage.slot("past", Past {}, from_text: from_save<Past>, to_text: to_save<Past>)
 var design = @saved.value
 live runners = Runners(@design)

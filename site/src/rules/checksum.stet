@@ -7,6 +7,17 @@ const checksum_size = 8
 
 fn checksum(text: Str) -> Text { crc.crc32(0, text).hex(checksum_size) }
 
+proof fn checksum_shows_change(text: Str, changed: Str, at: Int) {
+  require changed.size == text.size
+  require every i in 0..text.size { i == at or changed[i] == text[i] }
+  claim if checksum(changed) == checksum(text) { changed == text }
+
+  if 0 <= at < text.size {
+    prove changed.bytes == text.bytes.with_item_at(at, changed[at])
+    crc.crc32_shows_change(0, text, at, changed[at])
+  }
+}
+
 // A record as it's saved. That's its JSON, with a checksum of the other fields in front of them.
 pub fn to_save<T: Json>(record: T) -> Text {
   fields = json.encode(record)[1..]
@@ -32,4 +43,27 @@ pub fn to_link(herd: Str) -> Text { "2.{checksum(herd)}.{herd}" }
 pub fn from_link(code: Str) -> Str? {
   (_, some(herd)) = code.cut_last('.') else return code
   if code == to_link(herd) { herd } else { none }
+}
+
+proof fn link_has_parts(herd: Str) {
+  claim to_link(herd).size == herd.size + 11
+  claim to_link(herd)[1] == '.' and to_link(herd)[10] == '.'
+  claim every i in 0..8 { checksum(herd)[i] == to_link(herd)[i + 2] }
+  claim every i in 0..herd.size { herd[i] == to_link(herd)[i + 11] }
+}
+
+pub proof fn link_shows_change(herd: Str, mistyped: Str, at: Int) {
+  require 0 <= at < to_link(herd).size, mistyped.size == to_link(herd).size
+  require every i in 0..mistyped.size { i == at or mistyped[i] == to_link(herd)[i] }
+  claim from_link(mistyped) is none or from_link(mistyped) == herd
+
+  link_has_parts(herd)
+  prove mistyped[1] == '.' or mistyped[10] == '.'
+  if from_link(mistyped) is some(found) {
+    prove mistyped == to_link(found)
+    link_has_parts(found)
+    prove every i in 0..herd.size { i == at - 11 or found[i] == herd[i] }
+    checksum_shows_change(herd, found, at - 11)
+    if at >= 11 { prove checksum(found) == checksum(herd) }
+  }
 }

@@ -80,4 +80,8 @@ pub proof fn mistyped_code_never_misleads(design: Design, mistyped: Str, at: Int
   require mistyped.size == design.code().size
   require every i in 0..mistyped.size { i == at or mistyped[i] == design.code()[i] }
   claim Design.from_code(mistyped) is none or Design.from_code(mistyped) == design
+
+  checksum.link_shows_change(codec.base64_url(json.encode(design)), mistyped, at)
 }
+
+pub proof fn code_reads_back(design: Design) { claim Design.from_code(design.code()) == design }
