@@ -9,7 +9,7 @@ A zoetrope is a slotted drum that makes a strip of drawings seem to move. This p
 
 Your design is saved in the browser, and each change can be undone. With several tabs open, each keeps its own design, and the latest change is the one that's saved. Copy link shares a herd, and opening such a link doesn't replace your own until you change something. The last 1,000 designs that saves have replaced, from any tab, are kept too. Once the page is opened again, Undo goes back through them, from the latest.
 
-It's written in Stet, whose pages are experimental. It has only been tried in Chromium. The sheets have been measured on screen and printed to a PDF, but nobody has built a drum from them yet.
+It's written in Stet, whose pages are experimental. It has only been tried in Chromium, and its touch screen was emulated. The sheets have been measured on screen and printed to a PDF, but nobody has built a drum from them yet.
 
     stet run --watch    # serves it, with Node 22.15 or later
     stet test --scripts # the script in test/ needs Chromium, as some of the tests do
@@ -20,8 +20,10 @@ It's written in Stet, whose pages are experimental. It has only been tried in Ch
 
 - **A design may have one follower,** which runs behind the leader. It starts as a hornless calf of the leader's, and then has its own build, footfalls and time on the ground. Its Size, from 50 to 100%, scales all that its other sliders say, and so its reach. Changing one animal leaves the other's settings alone.
 - **Leader and follower run on one ground.** Every planted foot of both moves with it, and neither strides beyond its reach. The Stride slider is the herd's, and only the leader's gaits move it. That stride is shortened to the longest whole number of centimeters that the leader can do in one stride and the follower in two. The page names the legs that allow the fewest, and the leader's in a tie. The follower then takes one stride if it can, and otherwise two of half the length.
+- **A follower that takes two strides has half as many drawings for each.** On 8 slots that may be four, and a foot may be down in none of them. The page gives no warning.
 - **No two animals in a drawing touch.** At least 0.5 mm of paper lies between any two. All are whole and inside their cell, each on its own ground's line, and each keeps one size and place round the strip. To make room, the horizon rises, and then the distant animal shrinks, to no less than a fifth of the leader's size. Only then do the near ones shrink, to no less than four fifths of the size at which they'd fill the cell, nose to tail.
 - **The drum's panel gives the height of the leader's tallest drawing,** from its lowest point to its highest, to the nearest millimeter.
+- **A long pair may print only a few millimeters high,** on a narrow drum with many slots. The panel gives that height, but no warning.
 - **A follower adds a sixth sheet,** with its tracks to the leader's scale. Its bars span the leader's stride, so they come twice if it takes two. It never changes the drum's sheets, or the count and order of the drawings. A design without one prints as it did before there were followers.
 - **Choosing "Leader" or "Follower" isn't part of the design.** It isn't saved, shared or undone, and the page opens on the leader.
 - **The whole herd faces left or right,** on paper as on screen. Facing left turns the scene round on the stage, in the previews and in each drawing: a follower is on its leader's right, and the distant animal is on the right of its cell. The left legs are then the near ones, and the right legs the darker ones behind. Words and numbers are never mirrored.
@@ -95,7 +97,7 @@ The proof that the animals are kept apart needs their boxes to be of a sensible 
 
 ## The code
 
-In site/src, rules/ has the gaits, the shared stride, the skeleton, the drum and what's saved, with their claims. art/ puts flesh on the skeleton and fits the animals into their cells, views/ has the panels, and sheets/ has what's printed. app.stet holds the design, player.stet the clock, touch.stet the fingers that are down, and held_key.stet the key. test/ has the script that reads the printed colors, since a page test can only read a canvas's.
+In site/src, rules/ has the gaits, the shared stride, the skeleton, the drum, what's saved and the checksums, with their claims. art/ puts flesh on the skeleton and fits the animals into their cells, views/ has the panels, and sheets/ has what's printed. app.stet holds the design, player.stet the clock, touch.stet the fingers that are down, and held_key.stet the key. test/ has the script that reads the printed colors, since a page test can only read a canvas's.
 
 It uses Stet's look, icons, tabs, toasts, shortcuts and extra/undo. It leaves out two parts that might seem to fit:
 

@@ -1,5 +1,7 @@
 # Reviews
 
+The owner has settled all eight questions below. 1, 5, 6 and 7 were mended, and 2, 3, 4 and 8 stand as limits, which README.md gives.
+
 ## 2027-01-08, at ce2a3e7
 
 **No bug was found.**
