@@ -40,7 +40,7 @@ It's written in Stet, whose pages are experimental. It has only been tried in Ch
 - **Scrolling never changes the design.** A slider jumps to a finger that lands on it, but if the touch becomes a swipe, every control and picture goes back, and the save, Undo and Redo are untouched. A tap or a sideways drag is one step. A touch that's interrupted is saved if it had dragged sideways, by more than 15 pixels, and otherwise changes nothing.
 - **A key that's held is one step to undo,** and adds one earlier design, as a drag does. What it shows is saved at each repeat, so it outlasts a reload. Separate presses are a step each, and a key that's still down begins a new step after Undo, a click or a move of the focus.
 - **A damaged save gets a notice,** one for the herd and one for the earlier designs, and the page uses whichever is sound. The notices aren't printed, and don't come back once a change has been saved. Each save has a checksum, so one wrong digit counts as damage too. A save from before there were checksums can't be checked for that, until the next change replaces it.
-- **A damaged link is refused, with a notice,** if its herd is cut short, or has a character changed, added or left out. Links that were copied before there were checksums, whose herds have no dots, open as they always did. Those can't be checked, so one wrong letter in one may open another herd.
+- **A damaged link is refused, with a notice,** if its herd is cut short, or has a character changed, added or left out, unless it still gives the very same design. Links that were copied before there were checksums, whose herds have no dots, open as they always did. Those can't be checked, so one wrong letter in one may open another herd.
 - **Undo is the way back to an earlier herd.** It takes a press for each design since, and there's no list of named herds. A browser that's killed can lose its last minute of saves.
 
 ## What's proved
