@@ -326,3 +326,45 @@ test "one Tab after See the sheets reaches Print, in sight, and the design is as
   expect 0.0 <= button.y and button.y + button.height <= 800.0
   expect tab.texts(css(".reading")) == before and tab.is_disabled("Undo") and tab.address() == "/"
 }
+
+test "a new follower is the calf of today's leader, and Undo reaches the one that was removed" {
+  set_time_limit(120s)
+  tab = open_paused()
+  tab.click("Add a follower")
+  tab.type("Size", "80")
+  for button in ["Ram", "Remove the follower", "Horse", "Trot", "Add a follower"] {
+    tab.click(button)
+  }
+
+  expect is_pressed(tab, "Horse") and is_pressed(tab, "Trot") and tab.value("Size") == "60"
+  expect tab.texts(css(".true-size, .keeping-up strong"))
+    == ["Legs of 81 cm, and a back of 67.2 cm", "two strides of 90 cm"]
+
+  for _ in 0..4 { tab.click("Undo") }
+  expect followers_size(tab) == "80" and is_pressed(tab, "Ram") and is_pressed(tab, "Gallop")
+  tab.click("Leader")
+  expect is_pressed(tab, "Stag")
+}
+
+test "how the herd is played and printed is no step, and isn't saved" {
+  tab = open_paused()
+  for button in ["Ram", "Undo", "Slow", "Bones", "Step", "Wall", "Print the wall dark"] {
+    tab.click(button)
+  }
+
+  expect is_pressed(tab, "Slow") and is_pressed(tab, "Bones")
+  expect tab.count(css(".printout-wall.shown")) == 1 and not tab.is_checked("Print the wall dark")
+  expect tab.is_disabled("Undo") and tab.is_enabled("Redo")
+
+  tab.reload()
+  expect not is_pressed(tab, "Slow") and not is_pressed(tab, "Bones")
+  expect tab.count(css(".printout-strip.shown")) == 1 and tab.is_checked("Print the wall dark")
+}
+
+test "a save has its checksum first, and so do the earlier designs" {
+  tab = open_paused()
+  tab.click("Ram")
+  (herd, earlier) = (tab.stored(:local, "design") else "", tab.stored(:local, "past") else "")
+  expect herd.starts_with(`{"checksum":"5357ec07","animal":{"species":"ram",`)
+  expect earlier.starts_with(`{"checksum":"0736be28","designs":[{"animal":{"species":"stag",`)
+}

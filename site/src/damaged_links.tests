@@ -35,3 +35,19 @@ test "a link is refused if its herd is empty, or has a character that an address
     expect is_refused(tab)
   }
 }
+
+test "a link's herd has its checksum first" {
+  expect copied_herd(open_paused()).starts_with("2.8739a843.eyJhbmltYWwi")
+}
+
+test "a damaged link leaves your own herd and its Undo, which takes the link out of the address" {
+  tab = open_paused()
+  tab.click("Giraffe")
+  herd = copied_herd(tab)
+  tab.click("Ram")
+  tab.click("Horse")
+  tab.visit("/?herd={herd[..herd.size - 5]}")
+  expect is_pressed(tab, "Horse") and is_refused(tab) and tab.address() != "/"
+  tab.click("Undo")
+  expect is_pressed(tab, "Ram") and tab.address() == "/"
+}

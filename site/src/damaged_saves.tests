@@ -1,5 +1,5 @@
 // What the page shows and says when it opens on a damaged save.
-import test_tabs { BrowserTab, css }
+import test_tabs { BrowserTab, css, open_tab }
 import ./helpers { Damage, damaged, is_pressed, open_paused }
 
 with test_tabs
@@ -94,4 +94,23 @@ test "a save with one wrong letter in a name, or one wrong digit, gets a notice"
   tab.store(:local, key, (tab.stored(:local, key) else "").replace(right, wrong))
   tab.reload()
   expect notices(tab) == [notice]
+}
+
+test "a link opens over a damaged save, with that save's notice until a change replaces it" {
+  tab = open_paused()
+  tab.click("Giraffe")
+  tab.click("Copy link")
+  herd = (tab.copied() else "").cut_text("?herd=").1 else panic("the link has no herd")
+
+  friend = open_tab("/", browser: "friend")
+  friend.click("Ram")
+  friend.click("Horse")
+  text = friend.stored(:local, "design") else panic("it's saved")
+  friend.store(:local, "design", text[..text.size - 5])
+  friend.visit("/?herd={herd}")
+  expect is_pressed(friend, "Giraffe") and notices(friend) == [herd_notice]
+
+  friend.type("Neck", "77")
+  friend.reload()
+  expect is_pressed(friend, "Giraffe") and friend.value("Neck") == "77" and notices(friend) == []
 }

@@ -137,3 +137,15 @@ test "a key that's held on a linked herd is one step, and keeps your own" {
   expect strides_undone(open_paused()) == ["325", "200", "330"]
   expect strides_undone(tab) == ["325", "330", "200", "330"]
 }
+
+test "a key that's held past the end of a slider adds no step there" {
+  tab = open_paused()
+  for _ in 0..2 {
+    hold(tab, "Width", "right", 30)
+    tab.key_up("right")
+    expect tab.value("Width") == "175"
+  }
+
+  tab.click("Undo")
+  expect tab.value("Width") == "160" and tab.is_disabled("Undo")
+}

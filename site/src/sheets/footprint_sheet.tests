@@ -198,3 +198,23 @@ test "the longest neck stays on the chart, whichever way it faces" {
   herd = joined(shapes_in(tab, ".printout-footprints .paper").filter(is_of_an_animal))
   expect 0.9 < herd.left() and herd.right() < paper.width
 }
+
+test "the panel and both charts agree when the follower's legs shorten the stride" {
+  tab = open_paused()
+  for button in ["Giraffe", "Add a follower", "Gazelle"] { tab.click(button) }
+  tab.type("Size", "50")
+  tab.click("Pace")
+  expect tab.value("Stride") == "330"
+  expect tab.has_text(css(".reach"), "Shortened to 187 cm by the follower's legs.")
+  expect tab.texts(css(".keeping-up"))
+    == ["The follower takes two strides of 93.5 cm for each of the leader's."]
+
+  for (label, caption) in [
+    ("Footprints", "One stride is 187 cm, shortened from 330 cm"),
+    ("Follower's footprints", "One stride is 93.5 cm, half of the leader's"),
+  ] {
+    tab.click(role(:tab, label))
+    expect tab.texts(css(".shown .stride")) == [caption]
+    expect tab.texts(css(".shown .meter")).last() == "4 m"
+  }
+}

@@ -46,3 +46,19 @@ test "on paper, each drawing fills most of its cell and stays inside it" {
 test "the ruler is as long as it says" {
   expect numbers(open_paused(), ".shown .ruler", "d")[3] == 50.0
 }
+
+test "a horse that pronks to the left on 16 slots has five drawings on each piece" {
+  tab = open_paused()
+  for button in ["Horse", "Pronk", "Faces left", "Clockwise"] { tab.click(button) }
+  tab.type("Slots", "16")
+  tab.type("Width", "120")
+  expect tab.texts(css(".gait-summary, .count")) == [
+    "A pronk, with all four feet in the air 72% of the time.",
+    "15 drawings for 16 slots. With one fewer, the herd gains a place at each clockwise turn.",
+  ]
+
+  letters = ["a", "b", "c"]
+  expect letters.map(piece => tab.texts(css(".strip-{piece} .numeral")).join(" "))
+    == ["15 14 13 12 11", "10 9 8 7 6", "5 4 3 2 1"]
+  expect letters.map(piece => tab.count(css(".wall-{piece} .hole"))) == [5, 5, 6]
+}
