@@ -1,17 +1,15 @@
 // The page, and the design that all its panels share.
 import icons { Icon }
-import router
-import storage
 import extra/undo
 import widgets/shortcuts
 import widgets/toasts
 import ./art/strip { Strip }
 import ./held_key
+import ./links
 import ./player
-import ./rules/checksum { from_save, to_save }
 import ./rules/design { Design, Role }
-import ./rules/past { Past }
 import ./rules/runners { Runners }
+import ./saves
 import ./touch
 import ./views/animal_panel { AnimalPanel }
 import ./views/drawings { Definitions }
@@ -19,14 +17,9 @@ import ./views/drum_panel { DrumPanel }
 import ./views/gait_panel { GaitPanel }
 import ./views/herd { Herd }
 import ./views/print_panel { PrintPanel }
-import ./views/share_button { ShareButton }
 import ./views/stage { Stage }
 
-live saved =
-  storage.slot("design", Design {}, from_text: from_save<Design>, to_text: to_save<Design>)
-
-live past = storage.slot("past", Past {}, from_text: from_save<Past>, to_text: to_save<Past>)
-var design = @saved.value
+var design = saves.latest()
 live runners = Runners(@design)
 live strip = Strip(@runners, @design.drum)
 
@@ -34,54 +27,32 @@ live strip = Strip(@runners, @design.drum)
 var chosen = Role.leader
 
 // The design as it was when the last click or drag ended, so that a whole drag is one step to undo.
-var settled = @saved.value
-var history = history_before(@saved.value, @past.value)
+var settled = saves.latest()
+var history = history_before(saves.latest(), saves.earlier())
 
-fn history_before(current: Design, earlier: Past) -> undo.History<Design> {
+fn history_before(current: Design, earlier: [Design]) -> undo.History<Design> {
   var steps = undo.History<Design>.new()
-  for replaced in earlier.designs {
+  for replaced in earlier {
     if replaced != current { steps.record(replaced) }
   }
 
   steps
 }
 
-task report_damaged_herd {
-  run while @saved.is_unreadable
-
-  toasts.show("Your saved herd is damaged, so it can't be shown.", kind: :error)
-}
-
-task report_damaged_past {
-  run while @past.is_unreadable
-
-  toasts.show("Your earlier designs are damaged, so Undo can't reach them.", kind: :error)
-}
-
 // A linked herd isn't saved until it's changed, so looking at a friend's doesn't lose your own.
 task open_link {
-  code = router.query("herd") else return
-  if Design.from_code(code) is some(linked) {
-    @history.change(edit @design, it => it = linked)
-    @settled = linked
-  } else {
-    toasts.show("That link is damaged, so its herd can't be shown.", kind: :error)
-  }
+  linked = links.read_address() else return
+  @history.change(edit @design, it => it = linked)
+  @settled = linked
 }
 
 fn save() {
-  // What's replaced may be another tab's, which a tab that was frozen hasn't heard of.
-  @saved.read_again()
-  replaced = copy @saved.value
-
   // A held key saves at each repeat, but the designs that it passes through aren't kept.
-  is_passing = held_key.continues_step and replaced == @settled
-  if not is_passing { @past.change(it => it.keep(replaced)) }
-  @saved.set(@design)
+  saves.save(@design, superseded: if held_key.continues_step { @settled } else { none })
   @settled = @design
 
   // A reload would otherwise bring the linked herd back.
-  if router.query("herd") is not none { router.replace("/") }
+  links.clear_address()
 }
 
 fn settle() {
@@ -191,7 +162,9 @@ view Masthead() {
       >
         <Icon name={icons.redo_2}/>
       </button>
-      <ShareButton design={@design}/>
+      <button class="ghost" on.click={links.copy_link(@design)}>
+        <Icon name={icons.link}/> "Copy link"
+      </button>
       <button on.click={print_panel.go_to_sheets()}>
         <Icon name={icons.scissors}/> "See the sheets"
       </button>
