@@ -97,7 +97,7 @@ The proof that the animals are kept apart needs their boxes to be of a sensible 
 
 ## The code
 
-In site/src, rules/ has the gaits, the shared stride, the skeleton, the drum, what's saved and the checksums, with their claims. art/ puts flesh on the skeleton and fits the animals into their cells, views/ has the panels, and sheets/ has what's printed. app.stet holds the design, player.stet the clock, touch.stet the fingers that are down, and held_key.stet the key. test/ has the script that reads the printed colors, since a page test can only read a canvas's.
+In site/src, rules/ has the gaits, the shared stride, the skeleton, the drum, what's saved and the checksums, with their claims. art/ puts flesh on the skeleton and fits the animals into their cells, views/ has the panels, and sheets/ has what's printed. app.stet holds the design, player.stet the clock, and history.stet the steps to undo. test/ has the script that reads the printed colors, since a page test can only read a canvas's.
 
 It uses Stet's look, icons, tabs, toasts, shortcuts and extra/undo. It leaves out two parts that might seem to fit:
 

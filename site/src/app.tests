@@ -4,6 +4,7 @@ import random
 import test_tabs { BrowserTab, css, open_tab }
 import ./helpers { is_pressed, open_paused }
 import ./rules/animal { Animal }
+import ./rules/design { Design }
 import ./tracing { shapes_in }
 
 with test_tabs
