@@ -2,7 +2,7 @@ import codec
 import json
 import random
 import test_tabs { BrowserTab, css, open_tab }
-import ./helpers { is_pressed, open_paused }
+import ./helpers { is_pressed, notices, open_paused, open_shared, readings, values_undone }
 import ./rules/animal { Animal }
 import ./rules/design { Design }
 import ./tracing { shapes_in }
@@ -83,15 +83,15 @@ fn slide(tab: BrowserTab, slider: Str, places: [F64], ending: Ending) {
 }
 
 fn expect_one_saved_step(tab: BrowserTab, drag: fn()) {
-  before = tab.texts(css(".reading"))
+  before = readings(tab)
   drag()
-  after = tab.texts(css(".reading"))
+  after = readings(tab)
   expect after != before
   other = open_tab("/")
-  expect other.texts(css(".reading")) == after
+  expect readings(other) == after
   other.close()
   tab.click("Undo")
-  expect tab.texts(css(".reading")) == before
+  expect readings(tab) == before
 }
 
 test "however a drag ends, it's saved, and is one step to undo" {
@@ -114,10 +114,7 @@ test "a copied link shows the same herd in another browser" {
   tab = open_paused()
   tab.click("Ram")
   tab.type("Slots", "9")
-  tab.click("Copy link")
-  link = tab.copied() else ""
-  expect link.starts_with("http")
-  friend = open_tab("/?{link.cut('?').1 else ""}", browser: "friend")
+  friend = open_shared(tab)
   expect friend.value("Legs") == "90" and friend.value("Slots") == "9"
 }
 
@@ -142,9 +139,7 @@ test "a follower is undone, saved and shared, and choosing an animal is no step"
   tab.click("Redo")
   tab.click("Leader")
   tab.click("Redo")
-  tab.click("Copy link")
-  link = tab.copied() else ""
-  expect followers_size(open_tab("/?{link.cut('?').1 else ""}", browser: "friend")) == "80"
+  expect followers_size(open_shared(tab)) == "80"
   tab.reload()
   expect followers_size(tab) == "80"
 }
@@ -158,10 +153,9 @@ test "turning the herd is one step to undo, even if it's chosen twice, and is sa
   tab.click("Undo")
   expect is_pressed(tab, "Faces right") and is_pressed(tab, "Stays put")
   tab.click("Redo")
-  tab.click("Copy link")
-  link = tab.copied() else ""
+  friend = open_shared(tab)
   tab.reload()
-  for shown in [tab, open_tab("/?{link.cut('?').1 else ""}", browser: "friend")] {
+  for shown in [tab, friend] {
     expect is_pressed(shown, "Faces left") and not is_pressed(shown, "Faces right")
   }
 }
@@ -172,10 +166,10 @@ test "turning the herd moves no other control, and leaves the species' pictures 
   tab.click("Add a follower")
   tab.click("Canter")
   pressed = css(".bench [aria-pressed=true]")
-  (readings, buttons) = (tab.texts(css(".reading")), tab.texts(pressed))
+  (before, buttons) = (readings(tab), tab.texts(pressed))
   pictures = [".species", ".footfalls"].map(part => shapes_in(tab, part))
   tab.click("Faces left")
-  expect tab.texts(css(".reading")) == readings
+  expect readings(tab) == before
   expect tab.texts(pressed) == buttons.map(label => label.replace("Faces right", "Faces left"))
   expect [".species", ".footfalls"].map(part => shapes_in(tab, part)) == pictures
 }
@@ -198,7 +192,8 @@ test "the herd can be turned by keyboard, and by a finger on a phone" {
 test "a link whose follower has a size of 49 is refused" {
   text = json.encode(Design { follower: Design {}.calf() }).replace(`"size":60`, `"size":49`)
   tab = open_paused("/?herd={codec.base64_url(text)}")
-  expect tab.has_text(css(".toast"), "That link is damaged") and tab.is_visible("Add a follower")
+  expect notices(tab) == ["That link is damaged, so its herd can't be shown."]
+    and tab.is_visible("Add a follower")
 }
 
 fn giraffe_link() -> Text { "/?herd={Design { animal: Animal(:giraffe) }.code()}" }
@@ -223,24 +218,13 @@ test "a change to a linked herd is kept, and Undo leads back to your own" {
   expect tab.value("Neck") == "50"
 }
 
-// The length of the legs in each design that Undo leads back through, from the one that's showing.
-fn legs_undone(tab: BrowserTab) -> List<Text> {
-  var lengths: List<Text> = [tab.value("Legs")]
-  while tab.is_enabled("Undo") {
-    tab.click("Undo")
-    lengths.push(tab.value("Legs"))
-  }
-
-  lengths
-}
-
 test "your own herd can be had back on another day, after you've changed a linked one" {
   tab = open_paused()
   tab.type("Legs", "77")
   tab.visit(giraffe_link())
   tab.click("Walk")
   tab.close()
-  expect legs_undone(open_paused()) == ["160", "77", "120"]
+  expect values_undone(open_paused(), "Legs") == ["160", "77", "120"]
 }
 
 test "Undo in a tab that was left open doesn't destroy a later tab's work" {
@@ -250,7 +234,7 @@ test "Undo in a tab that was left open doesn't destroy a later tab's work" {
   later.close()
   forgotten.click("Undo")
   forgotten.close()
-  expect legs_undone(open_paused()) == ["120", "88", "77"]
+  expect values_undone(open_paused(), "Legs") == ["120", "88", "77"]
 }
 
 test "a tab that was frozen keeps the design that was saved without its hearing" {
@@ -258,7 +242,7 @@ test "a tab that was frozen keeps the design that was saved without its hearing"
   tab.store(:local, "design", json.encode(Design { animal: Animal(:ram) }), is_heard: false)
   tab.type("Legs", "77")
   tab.reload()
-  expect legs_undone(tab) == ["77", "90"]
+  expect values_undone(tab, "Legs") == ["77", "90"]
 }
 
 test "whatever is done in three tabs, each design that was made can be had back afterward" {
@@ -283,13 +267,13 @@ test "whatever is done in three tabs, each design that was made can be had back 
   }
 
   for tab in tabs { tab.close() }
-  found = legs_undone(open_paused())
+  found = values_undone(open_paused(), "Legs")
   expect made.filter(legs => not found.has(legs)) == []
 }
 
 test "a damaged link says so, and a damaged save starts over" {
   tab = open_paused("/?herd=eyJhbmlt")
-  expect tab.has_text(css(".toast"), "That link is damaged")
+  expect notices(tab) == ["That link is damaged, so its herd can't be shown."]
   tab.store(:local, "design", `{"drum":{"slots":0}}`)
   tab.visit("/")
   expect tab.value("Slots") == "12"
@@ -319,13 +303,13 @@ test "one Tab after See the sheets reaches Print, in sight, and the design is as
   (width, is_clicked) = (each(1280, 390), each(false, true))
   tab = open_paused()
   tab.resize(width, 800)
-  before = tab.texts(css(".reading"))
+  before = readings(tab)
   if is_clicked { tab.click("See the sheets") } else { tab.press_in("See the sheets", "enter") }
   tab.press("tab")
   expect tab.is_focused("Print 5 sheets")
   button = tab.bounding_box("Print 5 sheets")
   expect 0.0 <= button.y and button.y + button.height <= 800.0
-  expect tab.texts(css(".reading")) == before and tab.is_disabled("Undo") and tab.address() == "/"
+  expect readings(tab) == before and tab.is_disabled("Undo") and tab.address() == "/"
 }
 
 test "a new follower is the calf of today's leader, and Undo reaches the one that was removed" {

@@ -1,15 +1,11 @@
 // What the page shows and says when it opens on a damaged save.
 import test_tabs { BrowserTab, css, open_tab }
-import ./helpers { Damage, damaged, is_pressed, open_paused }
+import ./helpers { Damage, copied_herd, damaged, is_pressed, notices, open_paused }
 
 with test_tabs
 
 const herd_notice = "Your saved herd is damaged, so it can't be shown."
 const past_notice = "Your earlier designs are damaged, so Undo can't reach them."
-
-fn notices(tab: BrowserTab) -> List<Text> {
-  tab.texts(css(".toast")).map(text => text.replace(" ×", "")).sorted()
-}
 
 // Chooses Ram and then Horse, and cuts five characters off the text that's saved under each key.
 fn open_cut_short(keys: [Str]) -> BrowserTab {
@@ -99,8 +95,7 @@ test "a save with one wrong letter in a name, or one wrong digit, gets a notice"
 test "a link opens over a damaged save, with that save's notice until a change replaces it" {
   tab = open_paused()
   tab.click("Giraffe")
-  tab.click("Copy link")
-  herd = (tab.copied() else "").cut_text("?herd=").1 else panic("the link has no herd")
+  herd = copied_herd(tab)
 
   friend = open_tab("/", browser: "friend")
   friend.click("Ram")

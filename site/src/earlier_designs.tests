@@ -3,7 +3,7 @@
 import codec
 import sha256
 import test_tabs { BrowserTab, css }
-import ./helpers { is_pressed, open_paused }
+import ./helpers { is_pressed, notices, open_paused }
 import ./tracing { shapes_in }
 
 with test_tabs
@@ -83,9 +83,7 @@ const link_with_no_checksum = "eyJhbmltYWwiOnsic3BlY2llcyI6ImJpc29uIiwibGVncyI6M
 
 test "an earlier link to a bison with a calf that faces left still opens, with no notice" {
   tab = open_paused("/?herd={link_with_no_checksum}")
-  expect is_pressed(tab, "Bison")
-    and is_pressed(tab, "Faces left")
-    and tab.count(css(".toast")) == 0
+  expect is_pressed(tab, "Bison") and is_pressed(tab, "Faces left") and notices(tab) == []
   tab.click("Follower")
   expect is_pressed(tab, "Bison") and tab.value("Size") == "60" and tab.value("Horns") == "0"
 }

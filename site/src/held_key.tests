@@ -1,7 +1,7 @@
 // What a key that's held on a slider does to Undo and the save.
 import json
-import test_tabs { BrowserTab, css }
-import ./helpers { open_paused, open_with_calf, sliders }
+import test_tabs { BrowserTab }
+import ./helpers { open_paused, open_with_calf, readings, sliders, values_undone }
 import ./rules/design { Design }
 import ./rules/past { Past }
 
@@ -62,8 +62,6 @@ test "four long holds don't push a giraffe out of the earlier designs" {
   expect tab.value("Neck") == "77" and tab.value("Legs") == "160"
 }
 
-fn readings(tab: BrowserTab) -> List<Text> { tab.texts(css(".reading")) }
-
 fn earlier_count(tab: BrowserTab) -> Int {
   json.decode<Past>(tab.stored(:local, "past") else "").designs.size
 }
@@ -89,12 +87,6 @@ test "any key that's held on any slider is one step, and adds one earlier design
   }
 }
 
-fn strides_undone(tab: BrowserTab) -> List<Text> {
-  var strides: List<Text> = [tab.value("Stride")]
-  while tab.is_enabled("Undo") { strides.push(stride_after(tab, "Undo")) }
-  strides
-}
-
 test "what a held key shows is saved at once, and Shift doesn't split its step" {
   tab = open_paused()
   hold(tab, "Stride", "left", 4)
@@ -104,7 +96,7 @@ test "what a held key shows is saved at once, and Shift doesn't split its step" 
   tab.key_up("shift")
   tab.key_repeat("left")
   tab.focus("Slots")
-  expect strides_undone(open_paused()) == ["323", "330"]
+  expect values_undone(open_paused(), "Stride") == ["323", "330"]
 }
 
 test "a key that's still down starts a new step after Undo, or on another slider" {
@@ -116,7 +108,7 @@ test "a key that's still down starts a new step after Undo, or on another slider
   for _ in 0..2 { tab.key_repeat("left") }
   tab.key_up("left")
   expect tab.value("Legs") == "118"
-  expect strides_undone(tab) == ["328", "328", "330"]
+  expect values_undone(tab, "Stride") == ["328", "328", "330"]
 }
 
 test "a held key doesn't destroy what another tab saves meanwhile" {
@@ -125,7 +117,7 @@ test "a held key doesn't destroy what another tab saves meanwhile" {
   other.type("Stride", "200")
   for _ in 0..3 { tab.key_repeat("left") }
   tab.reload()
-  expect strides_undone(tab) == ["322", "200", "325", "330"]
+  expect values_undone(tab, "Stride") == ["322", "200", "325", "330"]
 }
 
 test "a key that's held on a linked herd is one step, and keeps your own" {
@@ -134,8 +126,8 @@ test "a key that's held on a linked herd is one step, and keeps your own" {
   tab.visit("/?herd={Design {}.code()}")
   hold(tab, "Stride", "left", 4)
   tab.key_up("left")
-  expect strides_undone(open_paused()) == ["325", "200", "330"]
-  expect strides_undone(tab) == ["325", "330", "200", "330"]
+  expect values_undone(open_paused(), "Stride") == ["325", "200", "330"]
+  expect values_undone(tab, "Stride") == ["325", "330", "200", "330"]
 }
 
 test "a key that's held past the end of a slider adds no step there" {

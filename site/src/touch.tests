@@ -1,6 +1,6 @@
 // What a finger does to the design, on a phone.
 import test_tabs { BrowserTab, css, open_blank_tab }
-import ./helpers { sliders }
+import ./helpers { readings, sliders }
 import ./rules/design { Design }
 import ./tracing { shapes_in }
 
@@ -47,7 +47,7 @@ test "a swipe leaves a gait of your own and Redo alone, and doesn't save a linke
   tab.click("Ram")
   tab.click("Undo")
   swipe_up(tab, "From a walk to a gallop")
-  expect tab.texts(css(".gait-panel .reading")) == ["0%", "10%", "13%", "52%", "24%", "200 cm"]
+  expect readings(tab, part: ".gait-panel") == ["0%", "10%", "13%", "52%", "24%", "200 cm"]
   tab.click("Redo")
   expect tab.value("Legs") == "90"
 

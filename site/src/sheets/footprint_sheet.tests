@@ -1,5 +1,7 @@
 import test_tabs { BrowserTab, css, role }
-import ../helpers { hooves_facing, number, numbers, open_design, open_paused, open_with_calf }
+import ../helpers {
+  features_of_each, hooves_facing, number, numbers, open_design, open_paused, open_with_calf,
+}
 import ../rules/animal { Animal }
 import ../rules/design { Design, Follower }
 import ../rules/drum { Drum, Spin }
@@ -94,17 +96,15 @@ fn drawings_with_each_foot_down(
   facing: Facing = :right,
 ) -> List<List<Int>> {
   var numerals = List.filled(4, List<Int>())
-
-  // Each figure has four hooves and an eye.
-  black = of_class(sheet, "ink-black")
-  expect black.size == 5 * count
-  for drawing in 0..count {
-    x = black[5 * drawing].origin.x
-    expect (black[5 * drawing + 4].left() < x) == (facing == :left)
+  figures = features_of_each(sheet)
+  expect figures.size == count
+  for drawing, figure in figures {
+    x = figure.hooves[0].origin.x
+    expect (figure.eye.left() < x) == (facing == :left)
     expect sheet.any(label => label.text == "{drawing + 1}" and label.left().is_near(x, 1e-6))
     expect of_class(sheet, "cut").any(line => line.height() > 40.0 and line.left().is_near(x, 1e-6))
     for i, foot in hooves_facing(facing) {
-      hoof = black[5 * drawing + i]
+      hoof = figure.hooves[i]
       bars = of_class(of_class(sheet, "stance"), "foot-{foot.name}")
       is_down = bars.any(bar => bar.left() <= x < bar.right())
       expect is_down == hoof.bottom().is_near(hoof.origin.y, 1e-6)

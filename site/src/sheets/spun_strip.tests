@@ -4,7 +4,7 @@
 import random
 import test_tabs { BrowserTab, css }
 import ../art/figure
-import ../helpers { hooves_facing, open_design, open_paused }
+import ../helpers { features_of, hooves_facing, open_design, open_paused }
 import ../rules/animal { Animal, Horns, Species }
 import ../rules/design { Design, Follower }
 import ../rules/drum { Drum, Spin, Travel }
@@ -113,9 +113,7 @@ fn expect_hooves_on_the_ground(film: [Cell], design: Design, runner: Runner) {
   Follower { animal, size, timing } = settings_of(design, runner)
   strides = if stride_of(design) <= reach_of(design, runner) { 1 } else { 2 }
   for glimpse, cell in film {
-    // The hooves are the first four black shapes, and the eye is the last.
-    hooves = of_class(cell.animal(runner), "ink-black")
-    expect hooves.size == 5
+    hooves = features_of(cell.animal(runner)).hooves
     for i, foot in hooves_facing(design.drum.facing) {
       hoof = hooves[i]
       expect hoof.bottom() <= cell.line_under(runner) + 1e-9
@@ -443,7 +441,7 @@ const leftward = Drum { travel: :stays_put, facing: :left }
 // to the right of the middle of the back.
 fn Cell.planted_hooves(self) -> List<(Text, Int)> {
   stag = @animal(:leader)
-  down = of_class(stag, "ink-black").filter(hoof => hoof.bottom().is_near(@ground, 1e-9))
+  down = features_of(stag).hooves.filter(hoof => hoof.bottom().is_near(@ground, 1e-9))
   down.map(hoof => {
     ankle = stag
         .filter(shape => not shape.classes.has("ink-black"))
@@ -464,7 +462,7 @@ test "a stag that faces left lands on its near hind leg, and pushes off from its
   for cell in ring {
     expect joined(cell.animal(:distant)).left() > 0.0
     for stag in [cell.animal(:leader), cell.animal(:distant)] {
-      eye = of_class(stag, "ink-black")[4]
+      eye = features_of(stag).eye
       expect eye.right() < eye.origin.x
     }
   }
@@ -511,7 +509,7 @@ test "a calf takes two strides to its leader's one, and the grass goes by with b
 }
 
 fn hoof_of(cell: Cell, runner: Runner, foot: Int) -> Shape {
-  of_class(cell.animal(runner), "ink-black")[foot]
+  features_of(cell.animal(runner)).hooves[foot]
 }
 
 test "a huge giraffe follows a small ram, in wide cells and in the narrowest" {

@@ -1,16 +1,17 @@
 import test_tabs { BrowserTab, css }
-import ../helpers { number, numbers, open_paused }
+import ../helpers { number, numbers, open_paused, readings }
 
 with test_tabs
 
-fn readings(tab: BrowserTab) -> List<Text> { tab.texts(css(".animal-panel .reading")) }
+const panel = ".animal-panel"
+
 fn chosen(tab: BrowserTab) -> List<Text> { tab.texts(css(".animal-panel [aria-pressed=true]")) }
 
 test "a species brings its own build and coat" {
   tab = open_paused()
   tab.type("Legs", "75")
   tab.click("Giraffe")
-  expect readings(tab) == ["160 cm", "84 cm", "130 cm", "35%", "40%", "14 cm"]
+  expect readings(tab, part: panel) == ["160 cm", "84 cm", "130 cm", "35%", "40%", "14 cm"]
   expect chosen(tab) == ["Giraffe", "Spears"]
   expect tab.count(css("main.coat-giraffe")) == 1
 }
@@ -25,7 +26,7 @@ test "each slider changes its own part, and the drawing" {
     expect tab.attribute(css(".beast .ink-coat"), "d") != before
   }
 
-  expect readings(tab) == ["100 cm", "150 cm", "25 cm", "0%", "100%", "70 cm"]
+  expect readings(tab, part: panel) == ["100 cm", "150 cm", "25 cm", "0%", "100%", "70 cm"]
   tab.click("Bones")
   spine = numbers(tab, ".spine", "d")
   expect (spine[2] - spine[0]).hypot(spine[3] - spine[1]).is_near(150.0, 0.15)
@@ -37,7 +38,7 @@ test "a follower starts as the leader's hornless calf, and is the one that's sho
   tab.type("Neck", "33")
   tab.click("Add a follower")
   expect chosen(tab) == ["Follower", "Stag"] and not tab.is_visible("Add a follower")
-  expect readings(tab) == ["60%", "120 cm", "95 cm", "33 cm", "45%", "15%", "0 cm"]
+  expect readings(tab, part: panel) == ["60%", "120 cm", "95 cm", "33 cm", "45%", "15%", "0 cm"]
   expect tab.texts(css(".true-size")) == ["Legs of 72 cm, and a back of 57 cm"]
   expect (number(tab, "[aria-label=Size]", "min"), number(tab, "[aria-label=Size]", "max"))
     == (50.0, 100.0)
@@ -56,11 +57,11 @@ test "each animal keeps its own build, and a species keeps the follower's size" 
 
   tab.click("Curl")
   tab.click("Leader")
-  expect readings(tab) == ["120 cm", "95 cm", "50 cm", "45%", "15%", "70 cm"]
+  expect readings(tab, part: panel) == ["120 cm", "95 cm", "50 cm", "45%", "15%", "70 cm"]
   expect chosen(tab) == ["Leader", "Stag", "Antlers"]
   tab.click("Giraffe")
   tab.click("Follower")
-  expect readings(tab) == ["55%", "101 cm", "72 cm", "26 cm", "1%", "2%", "50 cm"]
+  expect readings(tab, part: panel) == ["55%", "101 cm", "72 cm", "26 cm", "1%", "2%", "50 cm"]
   expect chosen(tab) == ["Follower", "Horse", "Curl"]
   expect tab.texts(css(".true-size")) == ["Legs of 55.5 cm, and a back of 39.6 cm"]
 }

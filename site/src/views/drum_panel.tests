@@ -1,5 +1,5 @@
 import test_tabs { BrowserTab, css, open_tab, wait }
-import ../helpers { number, numbers, open_design, open_paused }
+import ../helpers { number, numbers, open_design, open_paused, place_in_herd }
 import ../rules/design { Design }
 
 with test_tabs
@@ -28,10 +28,6 @@ test "the panel gives the height of the leader's tallest drawing" {
   expect tab.texts(css(".height")) == ["On paper, the leader's tallest drawing is 23 mm high."]
 }
 
-fn place(tab: BrowserTab, drawing: Int) -> F64 {
-  number(tab, ".herd use[href='#drawing-{drawing}']", "x")
-}
-
 test "the herd does what its button says, whichever way the drum spins" {
   // The strip is 501.15 mm round, which is divided by 12 × 13 or by 12 × 11.
   (travel, spin, gain) = each(
@@ -43,9 +39,9 @@ test "the herd does what its button says, whichever way the drum spins" {
   tab = open_paused()
   tab.click(travel)
   tab.click(spin)
-  before = place(tab, 1)
+  before = place_in_herd(tab, 1)
   tab.click("Step")
-  expect (place(tab, 2) - before).is_near(gain, 0.001)
+  expect (place_in_herd(tab, 2) - before).is_near(gain, 0.001)
 }
 
 test "a herd that faces left advances to the left, whichever way the drum spins" {
@@ -59,9 +55,9 @@ test "a herd that faces left advances to the left, whichever way the drum spins"
   tab.click(travel)
   tab.click(spin)
   expect tab.texts(css(".count strong")) == ["{count} drawings for 12 slots."]
-  before = place(tab, 1)
+  before = place_in_herd(tab, 1)
   tab.click("Step")
-  expect (place(tab, 2) - before).is_near(gain, 0.001)
+  expect (place_in_herd(tab, 2) - before).is_near(gain, 0.001)
 }
 
 fn arrow_points_right(tab: BrowserTab) -> Bool { number(tab, ".drum .shaft", "d") < 0.0 }

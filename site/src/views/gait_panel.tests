@@ -1,9 +1,9 @@
 import test_tabs { BrowserTab, css, wait }
-import ../helpers { number, open_paused, open_with_calf }
+import ../helpers { number, open_paused, open_with_calf, readings }
 
 with test_tabs
 
-fn readings(tab: BrowserTab) -> List<Text> { tab.texts(css(".gait-panel .reading")) }
+const panel = ".gait-panel"
 
 fn says(tab: BrowserTab, sentence: Str) -> Bool {
   tab.texts(css(".gait-summary"))[0].starts_with(sentence)
@@ -12,11 +12,11 @@ fn says(tab: BrowserTab, sentence: Str) -> Bool {
 test "one slider moves all four footfalls from a walk to a gallop" {
   tab = open_paused()
   tab.type("From a walk to a gallop", "0")
-  expect readings(tab) == ["0%", "25%", "50%", "75%", "64%", "120 cm"]
+  expect readings(tab, part: panel) == ["0%", "25%", "50%", "75%", "64%", "120 cm"]
   expect says(tab, "A walk, with a foot always on the ground.")
 
   tab.type("From a walk to a gallop", "3")
-  expect readings(tab) == ["0%", "30%", "50%", "80%", "60%", "132 cm"]
+  expect readings(tab, part: panel) == ["0%", "30%", "50%", "80%", "60%", "132 cm"]
   expect tab.value("From a walk to a gallop") == "3"
 
   // The gaps are from 37% to 38%, and from 76% to the end.
@@ -46,7 +46,7 @@ test "moving single footfalls turns a trot into a pace" {
   expect tab.count(css(".gait-panel [aria-pressed=true]")) == 0
   tab.type("Right fore", "50")
   expect says(tab, "A pace,")
-  expect readings(tab) == ["0%", "0%", "50%", "50%", "42%", "180 cm"]
+  expect readings(tab, part: panel) == ["0%", "0%", "50%", "50%", "42%", "180 cm"]
 }
 
 test "a late footfall's bar wraps round to the start" {
@@ -131,15 +131,15 @@ test "the leader's legs are named if they shorten the stride, and in a tie" {
 test "each animal has its own footfalls, and the stride is the herd's" {
   tab = open_with_calf()
   tab.type("From a walk to a gallop", "3")
-  expect readings(tab) == ["0%", "30%", "50%", "80%", "60%", "330 cm"]
+  expect readings(tab, part: panel) == ["0%", "30%", "50%", "80%", "60%", "330 cm"]
   tab.type("Left fore", "7")
   tab.type("Time on the ground", "55")
   tab.type("Stride", "99")
   tab.click("Leader")
-  expect readings(tab) == ["0%", "38%", "13%", "52%", "24%", "99 cm"]
+  expect readings(tab, part: panel) == ["0%", "38%", "13%", "52%", "24%", "99 cm"]
   tab.click("Trot")
   tab.click("Follower")
-  expect readings(tab) == ["0%", "7%", "50%", "80%", "55%", "180 cm"]
+  expect readings(tab, part: panel) == ["0%", "7%", "50%", "80%", "55%", "180 cm"]
 }
 
 test "a gait that the follower already has is no step to undo, whatever the stride" {

@@ -1,12 +1,8 @@
 import test_tabs { BrowserTab, css, open_tab }
-import ../helpers { number, numbers, open_paused }
+import ../helpers { features_of_each, numbers, open_paused, place_in_herd }
 import ../tracing { joined, of_class, shapes_in }
 
 with test_tabs
-
-fn place(tab: BrowserTab, drawing: Int) -> F64 {
-  number(tab, ".herd use[href='#drawing-{drawing}']", "x")
-}
 
 test "at each step, the next drawing comes a little ahead of where the last one was" {
   tab = open_tab("/")
@@ -15,7 +11,7 @@ test "at each step, the next drawing comes a little ahead of where the last one 
     tab.click("Step")
 
     // The strip is 501.15 mm round, and 1/11 - 1/12 of that is 3.797 mm.
-    expect place(tab, step % 11).is_near(3.797 * F64(step), 0.01)
+    expect place_in_herd(tab, step % 11).is_near(3.797 * F64(step), 0.01)
   }
 
   expect tab.is_visible("Play")
@@ -55,12 +51,10 @@ test "every animal faces the way that was chosen, on the stage, in both previews
   for (choice, ahead) in [("Faces left", -1.0), ("Faces right", 1.0)] {
     tab.click(choice)
     for picture in [".stage > svg", ".herd svg", ".drum use:first-of-type", ".sheets"] {
-      // Each animal's fifth black shape is its eye, which is ahead of the middle of its back.
-      black = of_class(shapes_in(tab, picture), "ink-black")
-      expect black.size >= 10
-      for i in 4..black.size by 5 {
-        expect (black[i].middle().x - black[i].origin.x) * ahead > 0.0
-      }
+      // An animal's eye is ahead of the middle of its back.
+      eyes = features_of_each(shapes_in(tab, picture)).map(animal => animal.eye)
+      expect eyes.size >= 2
+      for eye in eyes { expect (eye.middle().x - eye.origin.x) * ahead > 0.0 }
     }
   }
 }

@@ -1,5 +1,7 @@
 import test_tabs { BrowserTab, css, open_blank_tab, wait }
-import ../helpers { hooves_facing, number, numbers, open_design, open_paused, open_with_calf }
+import ../helpers {
+  Features, features_of, hooves_facing, number, numbers, open_design, open_paused, open_with_calf,
+}
 import ../rules/animal { Animal }
 import ../rules/design { Design, Follower }
 import ../rules/drum { Drum }
@@ -69,7 +71,7 @@ test "each hoof that's down stands on its print, and the grass goes by with it" 
       if (step - 2 * i).floor_mod(8) > 5 { continue }
 
       times_planted += 1
-      (hoof, print) = (of_class(shapes, "ink-black")[i], ".print.latest.foot-{foot.name}")
+      (hoof, print) = (features_of(shapes).hooves[i], ".print.latest.foot-{foot.name}")
       expect hoof.bottom() == of_class(shapes, "earth")[0].top()
       expect hoof.left() < number(tab, print, "cx") < hoof.right()
     }
@@ -201,22 +203,22 @@ test "facing left, the calf is on the right, the prints trail that way, and the 
       and calf.right() < earth.right()
 
     for (animal, is_trail) in [(leader, false), (follower, true)] {
-      black = of_class(animal, "ink-black")
-      expect black[4].right() < black[4].origin.x
+      Features { hooves, eye } = features_of(animal)
+      expect eye.right() < eye.origin.x
       for i, foot in hooves_facing(:left) {
         // The far legs' bones are drawn first too, and the spine comes before them.
         bones = of_class(animal, "bones")[i + 1]
         expect bones.classes.has("foot-{foot.name}")
-        expect (bones.points[4] - black[i].middle()).length() < 4.0
+        expect (bones.points[4] - hooves[i].middle()).length() < 4.0
 
         prints = of_class(of_class(scene, "print"), "foot-{foot.name}")
           .filter(print => print.classes.has("trail") == is_trail)
           .map(print => print.middle())
         expect prints.all(print => print.y.is_near(if i < 2 { 1.5 } else { 3.0 }, 1e-9))
         expect prints.size > 0 and prints[1..].all(print => print.x > prints[0].x)
-        if black[i].bottom() != 0.0 { continue }
+        if hooves[i].bottom() != 0.0 { continue }
         times_planted += 1
-        expect black[i].left() < prints[0].x < black[i].right()
+        expect hooves[i].left() < prints[0].x < hooves[i].right()
       }
     }
   }
