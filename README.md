@@ -75,14 +75,14 @@ The proofs are about the numbers behind the pictures: where the joints are, whic
 - **Each chart** has the prints that its animal leaves, and its bars agree with its drawings. The two have one scale.
 - **The stage** keeps both animals whole and apart, on generated designs, with their hooves on their prints.
 - **A herd that's turned** has every animal facing one way, on the stage, in both previews, on the strip and on the charts. The sheets for the wall and the base are the same, to the last word, for each spin and each way of traveling.
-- **A save or a link from before the herd could turn** faces right. For a bison with a calf on 10 slots, digests of the six sheets match that page's. (earlier_designs.tests)
-- **A save or a link from before there were followers** opens without one, and Undo reaches what was kept then. For a bison on 10 slots, digests of the five sheets match that page's, so a sheet that's changed on purpose needs a new digest. (earlier_designs.tests)
+- **A save or a link from before the herd could turn** faces right. For a bison with a calf on 10 slots, digests of the six sheets match that page's. (old_formats.tests)
+- **A save or a link from before there were followers** opens without one, and Undo reaches what was kept then. For a bison on 10 slots, digests of the five sheets match that page's, so a sheet that's changed on purpose needs a new digest. (old_formats.tests)
 - **The previews** have the right drawings, order and spacing, with the hooves on the ground.
 - The bounce follows the footfalls, and no joint jumps as a foot lands or lifts.
 - The names of the gaits, which come in order from a walk to a gallop. A walk also needs each foot down for half of the stride.
 - **A swipe changes nothing,** from each slider, on an emulated phone. Two of them are also tried with swipes that go down or diagonally, wobble, veer or are interrupted. (touch.tests)
 - **A held key is one step,** for the arrows, Page Up, Page Down, Home and End, on each slider. (held_key.tests)
-- **A damaged save** gives the herd that was put in it, or a notice. That's tried on generated designs, at every place in the text. (checksum.tests and damaged_saves.tests)
+- **A damaged save** gives the herd that was put in it, or a notice. That's tried on generated designs, at every place in the text. (checksum.tests and saves.tests)
 - The controls, saving, undoing and links. A sideways drag is saved however it ends, no mix of tabs, links and reloads loses a design, and the keyboard's focus stays in sight, even when a button scrolls the page.
 
 A tracing doesn't see the style sheets, so for the design that the page starts with, some of its parts are compared with what Chromium lays out for printing. No test looks at the colors of the stage or the controls.

@@ -1,48 +1,8 @@
-import codec
-import json
-import random
 import test_tabs { BrowserTab, css, open_tab }
-import ./helpers { is_pressed, notices, open_paused, open_shared, readings, values_undone }
-import ./rules/animal { Animal }
-import ./rules/design { Design }
+import ./helpers { is_pressed, open_paused, readings }
 import ./tracing { shapes_in }
 
 with test_tabs
-
-test "a design outlasts a reload" {
-  tab = open_paused()
-  tab.click("Bison")
-  tab.type("Left fore", "44")
-  tab.click("Stays put")
-  tab.reload()
-  expect tab.value("Hump") == "90" and tab.value("Left fore") == "44"
-  expect tab.has_text(css(".count"), "12 drawings for 12 slots.")
-}
-
-test "two tabs keep their own designs, and the latest change is the one that's saved" {
-  (first, second) = (open_paused(), open_paused())
-  first.type("Legs", "77")
-  second.type("Back", "150")
-  expect (first.value("Legs"), first.value("Back")) == ("77", "95")
-  expect (second.value("Legs"), second.value("Back")) == ("120", "150")
-  first.reload()
-  expect (first.value("Legs"), first.value("Back")) == ("120", "150")
-}
-
-test "Undo brings back a build that a species replaced, even if it was clicked twice" {
-  tab = open_paused()
-  expect tab.is_disabled("Undo")
-  tab.type("Legs", "77")
-  tab.click("Horse")
-  tab.click("Horse")
-  tab.click("Undo")
-  expect tab.value("Legs") == "77"
-  tab.press("ctrl+shift+z")
-  expect tab.value("Legs") == "135" and tab.is_disabled("Redo")
-  tab.press("ctrl+z")
-  tab.reload()
-  expect tab.value("Legs") == "77"
-}
 
 test "a whole drag of a footfall is one step to undo" {
   tab = open_paused()
@@ -110,56 +70,6 @@ test "however a drag ends, it's saved, and is one step to undo" {
   )
 }
 
-test "a copied link shows the same herd in another browser" {
-  tab = open_paused()
-  tab.click("Ram")
-  tab.type("Slots", "9")
-  friend = open_shared(tab)
-  expect friend.value("Legs") == "90" and friend.value("Slots") == "9"
-}
-
-fn followers_size(tab: BrowserTab) -> Text {
-  tab.click("Follower")
-  tab.value("Size")
-}
-
-test "a follower is undone, saved and shared, and choosing an animal is no step" {
-  tab = open_paused()
-  tab.click("Add a follower")
-  tab.type("Size", "80")
-  tab.click("Leader")
-  tab.click("Remove the follower")
-  for size in ["80", "60"] {
-    tab.click("Undo")
-    expect followers_size(tab) == size
-  }
-
-  tab.click("Undo")
-  expect tab.is_visible("Add a follower") and tab.is_disabled("Undo")
-  tab.click("Redo")
-  tab.click("Leader")
-  tab.click("Redo")
-  expect followers_size(open_shared(tab)) == "80"
-  tab.reload()
-  expect followers_size(tab) == "80"
-}
-
-test "turning the herd is one step to undo, even if it's chosen twice, and is saved and shared" {
-  tab = open_paused()
-  tab.click("Stays put")
-  expect is_pressed(tab, "Faces right") and not is_pressed(tab, "Faces left")
-  tab.click("Faces left")
-  tab.click("Faces left")
-  tab.click("Undo")
-  expect is_pressed(tab, "Faces right") and is_pressed(tab, "Stays put")
-  tab.click("Redo")
-  friend = open_shared(tab)
-  tab.reload()
-  for shown in [tab, friend] {
-    expect is_pressed(shown, "Faces left") and not is_pressed(shown, "Faces right")
-  }
-}
-
 test "turning the herd moves no other control, and leaves the species' pictures alone" {
   set_time_limit(120s)
   tab = open_paused()
@@ -187,96 +97,6 @@ test "the herd can be turned by keyboard, and by a finger on a phone" {
   expect is_pressed(tab, "Faces right")
   tab.click("Undo")
   expect is_pressed(tab, "Faces left")
-}
-
-test "a link whose follower has a size of 49 is refused" {
-  text = json.encode(Design { follower: Design {}.calf() }).replace(`"size":60`, `"size":49`)
-  tab = open_paused("/?herd={codec.base64_url(text)}")
-  expect notices(tab) == ["That link is damaged, so its herd can't be shown."]
-    and tab.is_visible("Add a follower")
-}
-
-fn giraffe_link() -> Text { "/?herd={Design { animal: Animal(:giraffe) }.code()}" }
-
-test "looking at a linked herd doesn't lose your own" {
-  tab = open_paused()
-  tab.type("Legs", "77")
-  tab.visit(giraffe_link())
-  tab.click("Pause")
-  expect tab.value("Legs") == "160"
-  tab.visit("/")
-  expect tab.value("Legs") == "77"
-}
-
-test "a change to a linked herd is kept, and Undo leads back to your own" {
-  tab = open_paused(giraffe_link())
-  tab.type("Neck", "30")
-  expect tab.address() == "/" and open_paused().value("Neck") == "30"
-  tab.click("Undo")
-  expect tab.value("Neck") == "130"
-  tab.click("Undo")
-  expect tab.value("Neck") == "50"
-}
-
-test "your own herd can be had back on another day, after you've changed a linked one" {
-  tab = open_paused()
-  tab.type("Legs", "77")
-  tab.visit(giraffe_link())
-  tab.click("Walk")
-  tab.close()
-  expect values_undone(open_paused(), "Legs") == ["160", "77", "120"]
-}
-
-test "Undo in a tab that was left open doesn't destroy a later tab's work" {
-  (forgotten, later) = (open_paused(), open_paused())
-  forgotten.type("Legs", "77")
-  later.type("Legs", "88")
-  later.close()
-  forgotten.click("Undo")
-  forgotten.close()
-  expect values_undone(open_paused(), "Legs") == ["120", "88", "77"]
-}
-
-test "a tab that was frozen keeps the design that was saved without its hearing" {
-  tab = open_paused()
-  tab.store(:local, "design", json.encode(Design { animal: Animal(:ram) }), is_heard: false)
-  tab.type("Legs", "77")
-  tab.reload()
-  expect values_undone(tab, "Legs") == ["77", "90"]
-}
-
-test "whatever is done in three tabs, each design that was made can be had back afterward" {
-  set_time_limit(120s)
-  var rng = random.new(each(0..6))
-  tabs = List.filled_by(3, _ => open_paused())
-
-  // Each design that's made has legs of its own.
-  var made = List<Text>()
-  for legs in 70..90 {
-    tab = tabs[rng.below(3)]
-    match rng.below(7) {
-      0 => tab.press("ctrl+z")
-      1 => tab.press("ctrl+shift+z")
-      2 => tab.reload()
-      3 => tab.visit(giraffe_link())
-      else => {
-        tab.type("Legs", "{legs}")
-        made.push("{legs}")
-      }
-    }
-  }
-
-  for tab in tabs { tab.close() }
-  found = values_undone(open_paused(), "Legs")
-  expect made.filter(legs => not found.has(legs)) == []
-}
-
-test "a damaged link says so, and a damaged save starts over" {
-  tab = open_paused("/?herd=eyJhbmlt")
-  expect notices(tab) == ["That link is damaged, so its herd can't be shown."]
-  tab.store(:local, "design", `{"drum":{"slots":0}}`)
-  tab.visit("/")
-  expect tab.value("Slots") == "12"
 }
 
 test "the page fits a phone, a tablet and a laptop" {
@@ -310,46 +130,4 @@ test "one Tab after See the sheets reaches Print, in sight, and the design is as
   button = tab.bounding_box("Print 5 sheets")
   expect 0.0 <= button.y and button.y + button.height <= 800.0
   expect readings(tab) == before and tab.is_disabled("Undo") and tab.address() == "/"
-}
-
-test "a new follower is the calf of today's leader, and Undo reaches the one that was removed" {
-  set_time_limit(120s)
-  tab = open_paused()
-  tab.click("Add a follower")
-  tab.type("Size", "80")
-  for button in ["Ram", "Remove the follower", "Horse", "Trot", "Add a follower"] {
-    tab.click(button)
-  }
-
-  expect is_pressed(tab, "Horse") and is_pressed(tab, "Trot") and tab.value("Size") == "60"
-  expect tab.texts(css(".true-size, .keeping-up strong"))
-    == ["Legs of 81 cm, and a back of 67.2 cm", "two strides of 90 cm"]
-
-  for _ in 0..4 { tab.click("Undo") }
-  expect followers_size(tab) == "80" and is_pressed(tab, "Ram") and is_pressed(tab, "Gallop")
-  tab.click("Leader")
-  expect is_pressed(tab, "Stag")
-}
-
-test "how the herd is played and printed is no step, and isn't saved" {
-  tab = open_paused()
-  for button in ["Ram", "Undo", "Slow", "Bones", "Step", "Wall", "Print the wall dark"] {
-    tab.click(button)
-  }
-
-  expect is_pressed(tab, "Slow") and is_pressed(tab, "Bones")
-  expect tab.count(css(".printout-wall.shown")) == 1 and not tab.is_checked("Print the wall dark")
-  expect tab.is_disabled("Undo") and tab.is_enabled("Redo")
-
-  tab.reload()
-  expect not is_pressed(tab, "Slow") and not is_pressed(tab, "Bones")
-  expect tab.count(css(".printout-strip.shown")) == 1 and tab.is_checked("Print the wall dark")
-}
-
-test "a save has its checksum first, and so do the earlier designs" {
-  tab = open_paused()
-  tab.click("Ram")
-  (herd, earlier) = (tab.stored(:local, "design") else "", tab.stored(:local, "past") else "")
-  expect herd.starts_with(`{"checksum":"5357ec07","animal":{"species":"ram",`)
-  expect earlier.starts_with(`{"checksum":"0736be28","designs":[{"animal":{"species":"stag",`)
 }

@@ -1,5 +1,6 @@
 // What the page tests share.
 import test_tabs { BrowserTab, css, open_tab }
+import ./rules/animal { Animal }
 import ./rules/design { Design }
 import ./rules/facing { Facing }
 import ./rules/gait { Foot }
@@ -18,6 +19,8 @@ pub fn open_with_calf() -> BrowserTab {
 }
 
 pub fn open_design(design: Design) -> BrowserTab { open_paused("/?herd={design.code()}") }
+
+pub fn giraffe_link() -> Text { "/?herd={Design { animal: Animal(:giraffe) }.code()}" }
 
 pub fn is_pressed(tab: BrowserTab, button: Str) -> Bool {
   tab.attribute(button, "aria-pressed") == "true"

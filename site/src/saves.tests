@@ -1,8 +1,85 @@
-// What the page shows and says when it opens on a damaged save.
+// What's saved, from one tab or several, and what the page shows and says if that's damaged.
+import json
+import random
 import test_tabs { BrowserTab, css, open_tab }
-import ./helpers { Damage, copied_herd, damaged, is_pressed, notices, open_paused }
+import ./helpers {
+  Damage, copied_herd, damaged, giraffe_link, is_pressed, notices, open_paused, values_undone,
+}
+import ./rules/animal { Animal }
 
 with test_tabs
+
+test "a design outlasts a reload" {
+  tab = open_paused()
+  tab.click("Bison")
+  tab.type("Left fore", "44")
+  tab.click("Stays put")
+  tab.reload()
+  expect tab.value("Hump") == "90" and tab.value("Left fore") == "44"
+  expect tab.has_text(css(".count"), "12 drawings for 12 slots.")
+}
+
+test "a save has its checksum first, and so do the earlier designs" {
+  tab = open_paused()
+  tab.click("Ram")
+  (herd, earlier) = (tab.stored(:local, "design") else "", tab.stored(:local, "past") else "")
+  expect herd.starts_with(`{"checksum":"5357ec07","animal":{"species":"ram",`)
+  expect earlier.starts_with(`{"checksum":"0736be28","designs":[{"animal":{"species":"stag",`)
+}
+
+test "two tabs keep their own designs, and the latest change is the one that's saved" {
+  (first, second) = (open_paused(), open_paused())
+  first.type("Legs", "77")
+  second.type("Back", "150")
+  expect (first.value("Legs"), first.value("Back")) == ("77", "95")
+  expect (second.value("Legs"), second.value("Back")) == ("120", "150")
+  first.reload()
+  expect (first.value("Legs"), first.value("Back")) == ("120", "150")
+}
+
+test "Undo in a tab that was left open doesn't destroy a later tab's work" {
+  (forgotten, later) = (open_paused(), open_paused())
+  forgotten.type("Legs", "77")
+  later.type("Legs", "88")
+  later.close()
+  forgotten.click("Undo")
+  forgotten.close()
+  expect values_undone(open_paused(), "Legs") == ["120", "88", "77"]
+}
+
+test "a tab that was frozen keeps the design that was saved without its hearing" {
+  tab = open_paused()
+  tab.store(:local, "design", json.encode(Design { animal: Animal(:ram) }), is_heard: false)
+  tab.type("Legs", "77")
+  tab.reload()
+  expect values_undone(tab, "Legs") == ["77", "90"]
+}
+
+test "whatever is done in three tabs, each design that was made can be had back afterward" {
+  set_time_limit(120s)
+  var rng = random.new(each(0..6))
+  tabs = List.filled_by(3, _ => open_paused())
+
+  // Each design that's made has legs of its own.
+  var made = List<Text>()
+  for legs in 70..90 {
+    tab = tabs[rng.below(3)]
+    match rng.below(7) {
+      0 => tab.press("ctrl+z")
+      1 => tab.press("ctrl+shift+z")
+      2 => tab.reload()
+      3 => tab.visit(giraffe_link())
+      else => {
+        tab.type("Legs", "{legs}")
+        made.push("{legs}")
+      }
+    }
+  }
+
+  for tab in tabs { tab.close() }
+  found = values_undone(open_paused(), "Legs")
+  expect made.filter(legs => not found.has(legs)) == []
+}
 
 const herd_notice = "Your saved herd is damaged, so it can't be shown."
 const past_notice = "Your earlier designs are damaged, so Undo can't reach them."
@@ -108,4 +185,11 @@ test "a link opens over a damaged save, with that save's notice until a change r
   friend.type("Neck", "77")
   friend.reload()
   expect is_pressed(friend, "Giraffe") and friend.value("Neck") == "77" and notices(friend) == []
+}
+
+test "a save with a number that no slider gives starts over" {
+  tab = open_paused()
+  tab.store(:local, "design", `{"drum":{"slots":0}}`)
+  tab.reload()
+  expect tab.value("Slots") == "12" and notices(tab) == [herd_notice]
 }
