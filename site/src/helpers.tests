@@ -1,5 +1,5 @@
 // What the page tests share.
-import test_tabs { BrowserTab, css, open_tab }
+import test_tabs { BrowserTab, css, open_blank_tab, open_tab }
 import ./rules/animal { Animal }
 import ./rules/design { Design }
 import ./rules/facing { Facing }
@@ -15,6 +15,15 @@ pub fn open_paused(address: Str = "/") -> BrowserTab {
 pub fn open_with_calf() -> BrowserTab {
   tab = open_paused()
   tab.click("Add a follower")
+  tab
+}
+
+pub fn open_phone() -> BrowserTab {
+  tab = open_blank_tab()
+  tab.add_touch_screen()
+  tab.resize(390, 800)
+  tab.visit("/")
+  tab.click("Pause")
   tab
 }
 
@@ -58,6 +67,11 @@ pub fn copied_herd(tab: BrowserTab) -> Text {
 // Opens the link that a tab copies, in another browser.
 pub fn open_shared(tab: BrowserTab) -> BrowserTab {
   open_tab("/?herd={copied_herd(tab)}", browser: "friend")
+}
+
+// Brings a slider to the middle of the lower half of a phone's screen, clear of the stage.
+pub fn scroll_to(tab: BrowserTab, slider: Str) {
+  tab.scroll_by(css("html"), 0.0, tab.bounding_box(slider).y - 600.0)
 }
 
 // The label of every slider on the page, so that one that's added later is tried too.

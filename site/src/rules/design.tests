@@ -51,7 +51,7 @@ test "a damaged code is refused, or gives the same design" (design: Design, dama
   expect_refused_or_same(design, damage)
 }
 
-test "that holds for the starting design, with any key of the keyboard at any place" {
+test "the starting design's code is refused or reads the same, with any key at any place" {
   set_time_limit(120s)
   expect_refused_or_same(Design {}, :cut_short)
   expect_refused_or_same(Design {}, :left_out)

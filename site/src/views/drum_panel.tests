@@ -1,6 +1,7 @@
 import test_tabs { BrowserTab, css, open_tab, wait }
-import ../helpers { number, numbers, open_design, open_paused, place_in_herd }
+import ../helpers { is_pressed, number, numbers, open_design, open_paused, place_in_herd, readings }
 import ../rules/design { Design }
+import ../tracing { shapes_in }
 
 with test_tabs
 
@@ -113,4 +114,33 @@ test "the animal across the drum is upright and faces right, for either spin" {
   tab.click(spin)
   expect numbers(tab, ".drum use[href='#drawing-{across}']", "transform")[..4]
     == [1.0, 0.0, 0.0, 0.8]
+}
+
+test "turning the herd moves no other control, and leaves the species' pictures alone" {
+  set_time_limit(120s)
+  tab = open_paused()
+  tab.click("Add a follower")
+  tab.click("Canter")
+  pressed = css(".bench [aria-pressed=true]")
+  (before, buttons) = (readings(tab), tab.texts(pressed))
+  pictures = [".species", ".footfalls"].map(part => shapes_in(tab, part))
+  tab.click("Faces left")
+  expect readings(tab) == before
+  expect tab.texts(pressed) == buttons.map(label => label.replace("Faces right", "Faces left"))
+  expect [".species", ".footfalls"].map(part => shapes_in(tab, part)) == pictures
+}
+
+test "the herd can be turned by keyboard, and by a finger on a phone" {
+  set_time_limit(120s)
+  tab = open_paused()
+  tab.resize(360, 640)
+  tab.focus("Stride")
+  tab.press("tab")
+  tab.press("enter")
+  expect tab.is_focused("Faces left") and is_pressed(tab, "Faces left")
+  expect not tab.overflows_horizontally(css("html"))
+  tab.tap("Faces right")
+  expect is_pressed(tab, "Faces right")
+  tab.click("Undo")
+  expect is_pressed(tab, "Faces left")
 }

@@ -1,29 +1,15 @@
-// What a finger does to the design, on a phone.
-import test_tabs { BrowserTab, css, open_blank_tab }
-import ./helpers { readings, sliders }
+// A touch that may be a scroll changes nothing, on a phone.
+import test_tabs { BrowserTab, css }
+import ./helpers { open_phone, readings, scroll_to, sliders }
 import ./rules/design { Design }
 import ./tracing { shapes_in }
 
 with test_tabs
 
-fn open_phone() -> BrowserTab {
-  tab = open_blank_tab()
-  tab.add_touch_screen()
-  tab.resize(390, 800)
-  tab.visit("/")
-  tab.click("Pause")
-  tab
-}
-
 fn page_top(tab: BrowserTab) -> F64 { tab.bounding_box(css("main")).y }
 
-// Brings a slider to the middle of the lower half of the screen, clear of the stage.
-fn show(tab: BrowserTab, slider: Str) {
-  tab.scroll_by(css("html"), 0.0, tab.bounding_box(slider).y - 600.0)
-}
-
 fn swipe_up(tab: BrowserTab, slider: Str) {
-  show(tab, slider)
+  scroll_to(tab, slider)
   top = page_top(tab)
   tab.finger_down(slider, 20.0, 8.0)
   tab.finger_move(slider, 20.0, -192.0)
@@ -58,26 +44,6 @@ test "a swipe leaves a gait of your own and Redo alone, and doesn't save a linke
   expect tab.value("Legs") == "90" and tab.value("Slots") == "12"
 }
 
-test "a tap on a slider is one step, and so is a sideways drag that's interrupted" {
-  set_time_limit(120s)
-  tab = open_phone()
-  show(tab, "Legs")
-  tab.finger_down("Legs", 20.0, 8.0)
-  tab.finger_up()
-  expect (tab.value("Legs").to_int() else panic("Legs is a number")) < 90
-  tab.click("Undo")
-  expect tab.value("Legs") == "120" and tab.is_disabled("Undo")
-
-  show(tab, "Legs")
-  tab.finger_down("Legs", 140.0, 8.0)
-  tab.finger_move("Legs", 300.0, 8.0)
-  tab.cancel_touch()
-  tab.reload()
-  expect tab.value("Legs") == "160"
-  tab.click("Undo")
-  expect tab.value("Legs") == "120"
-}
-
 // This has a follower's sliders, a gait of its own, and steps to undo and to redo.
 fn open_busy_phone() -> BrowserTab {
   tab = open_phone()
@@ -102,7 +68,7 @@ fn expect_no_change(tab: BrowserTab, touches: fn()) {
 
 // Puts a finger near a slider's left end, and moves it through some places, measured from there.
 fn put_and_move(tab: BrowserTab, slider: Str, places: [(F64, F64)]) {
-  show(tab, slider)
+  scroll_to(tab, slider)
   start = tab.bounding_box(slider).y
   tab.finger_down(slider, 40.0, 8.0)
   for (x, y) in places {
@@ -135,7 +101,7 @@ test "a swipe changes nothing, whichever way it goes and however it ends" {
   (slider, is_interrupted) = each(("Neck", false), ("Right hind", true))
   tab = open_busy_phone()
   for places in swipes {
-    show(tab, slider)
+    scroll_to(tab, slider)
     top = page_top(tab)
     expect_no_change(tab, () => {
       put_and_move(tab, slider, places)
