@@ -1,257 +1,19 @@
-// Cuts out the printed strip, glues it into a ring, spins it, and measures what the slots show. The
-// order of the glimpses and the places of the feet are worked out here from the spec, and not by
-// the code that they check.
+// The designs whose printed strips are cut out and spun, by ring.tests, and held to what
+// strip_model.tests expects.
 import random
-import test_tabs { BrowserTab, css }
-import ../art/figure
-import ../helpers { features_of, hooves_facing, open_design, open_paused }
+import test_tabs { css }
+import ../helpers { features_of, open_design, open_paused }
 import ../rules/animal { Animal, Horns, Species }
 import ../rules/design { Design, Follower }
 import ../rules/drum { Drum, Spin, Travel }
 import ../rules/facing { Facing }
 import ../rules/gait { Gait }
-import ../rules/ground { Landmark }
 import ../rules/named_gaits { NamedGait }
-import ../rules/point { Point }
-import ../rules/runners { Runners }
-import ../spacing { flattened, gap_between }
-import ../tracing { Shape, joined, of_class, shapes_in }
+import ../tracing { joined, of_class }
+import ./ring { cut_out, gaps, panels_height, tallest_leader, watch }
+import ./strip_model { expect_a_running_herd, expect_nothing_cut_off, rounding }
 
 with test_tabs
-
-// One picture of the ring, in millimeters from the middle of its bottom edge.
-data Cell { shapes: List<Shape>, numeral: Text, width: F64, height: F64, ground: F64, horizon: F64 }
-
-fn cut_out(tab: BrowserTab) -> List<Cell> {
-  sheet = shapes_in(tab, ".printout-strip .paper")
-  expect sheet.all(shape => shape.text.is_empty() or shape.scale == 1.0)
-  var cells = List<Cell>()
-  for name in ["strip-a", "strip-b", "strip-c"] {
-    piece = of_class(sheet, name)
-    edge = of_class(piece, "cut")[0]
-    count = tab.count(css(".{name} use"))
-    width = edge.width() / F64(count)
-    for place in 0..count {
-      moved = piece.map(
-        shape => shape.moved(-Point(edge.left() + (F64(place) + 0.5) * width, edge.bottom()))
-      )
-      drawn = of_class(moved, "near") + of_class(moved, "distant")
-      numeral = of_class(moved, "numeral").first_where(label => label.left().abs() < 1.0)
-      cells.push(Cell {
-        shapes: drawn.filter(shape => shape.origin.x.abs() < width / 2.0),
-        numeral: numeral?.text else "",
-        width,
-        height: edge.height(),
-        ground: joined(of_class(moved, "earth")).top(),
-        horizon: joined(of_class(moved, "hills")).top(),
-      })
-    }
-  }
-
-  cells
-}
-
-// Follows one animal for a stride, from the drawing that's numbered 1. At each slot the ring has
-// turned, and the eye takes the nearest animal for the same one.
-fn watch(ring: [Cell], drum: Drum) -> List<Cell> {
-  expect ring.all(cell => cell.width.is_near(ring[0].width, 1e-9))
-  expect (ring.size - drum.slots).abs() == if drum.travel == :advances { 1 } else { 0 }
-
-  // This is in cells. The far wall of a clockwise drum goes to the right.
-  turn = F64(if drum.spin == :clockwise { ring.size } else { -ring.size }) / F64(drum.slots)
-  gain = if drum.facing == :right { turn - turn.round() } else { turn.round() - turn }
-  expect if drum.travel == :advances { gain > 0.0 } else { gain == 0.0 }
-
-  start = ring.find_where(cell => cell.numeral == "1") else panic("no drawing is numbered 1")
-  step = turn.round().to_int_clamped()
-  film = List.filled_by(ring.size, i => ring[(start - i * step).floor_mod(ring.size)])
-  for i, cell in film { expect cell.numeral == "{i + 1}" }
-  film
-}
-
-type Runner = leader | follower | distant
-
-fn Cell.animal(self, runner: Runner) -> List<Shape> {
-  of_class(@shapes, runner.name).filter(shape => shape.classes[0].starts_with("ink-"))
-}
-
-fn Cell.line_under(self, runner: Runner) -> F64 {
-  if runner == :distant { @horizon } else { @ground }
-}
-
-// How far through the herd's stride an animal should be, in ten-thousandths.
-fn moment(runner: Runner, glimpse: Int, glimpses: Int) -> Int {
-  head_start = if runner == :distant { glimpses / 3 } else { 0 }
-  (glimpse + head_start) % glimpses * 10_000 / glimpses
-}
-
-// The distant animal is a copy of the leader.
-fn settings_of(design: Design, runner: Runner) -> Follower {
-  if runner == :follower { return design.follower else panic("there's no follower") }
-
-  Follower { animal: design.animal, size: 100, timing: design.gait.timing() }
-}
-
-fn reach_of(design: Design, runner: Runner) -> F64 {
-  Follower { animal, size, timing } = settings_of(design, runner)
-  0.75 * F64(animal.legs * size) / F64(timing.stance)
-}
-
-fn stride_of(design: Design) -> F64 {
-  alone = min(F64(design.gait.wanted_stride), reach_of(design, :leader).floor())
-  if design.follower is none {
-    alone
-  } else {
-    min(alone, (2.0 * reach_of(design, :follower)).floor())
-  }
-}
-
-// A path has its points to the nearest millimeter of animal.
-const rounding = 0.051
-
-fn expect_hooves_on_the_ground(film: [Cell], design: Design, runner: Runner) {
-  Follower { animal, size, timing } = settings_of(design, runner)
-  strides = if stride_of(design) <= reach_of(design, runner) { 1 } else { 2 }
-  for glimpse, cell in film {
-    hooves = features_of(cell.animal(runner)).hooves
-    for i, foot in hooves_facing(design.drum.facing) {
-      hoof = hooves[i]
-      expect hoof.bottom() <= cell.line_under(runner) + 1e-9
-
-      landing = 100 * timing.gait(100).landing(foot)
-      since = (strides * moment(runner, glimpse, film.size) - landing).floor_mod(10_000)
-      if since >= 100 * timing.stance { continue }
-      expect hoof.bottom().is_near(cell.line_under(runner), 1e-9)
-
-      // A foot passes under its hip or shoulder halfway through its stance. It's 12/29 of the way
-      // from the heel to the toe.
-      home = F64(animal.back * size) / 100.0 * if foot.is_fore { 0.5 } else { -0.5 }
-      lead = stride_of(design) / F64(strides) * F64(50 * timing.stance - since) / 10_000.0
-      middle_of_back = film[0].animal(runner)[0].origin.x
-      x = hoof.left() + hoof.width() * 12.0 / 29.0 - middle_of_back
-
-      // The follower is on the leader's ground, so it's measured at the leader's scale.
-      scale = if runner == :follower { cell.animal(:leader)[0].scale } else { hoof.scale }
-      expect (x / scale).is_near(home + lead, rounding)
-    }
-  }
-}
-
-// Once the distance that's been run is added, each kind of landmark is at one place in every
-// stride.
-fn expect_ground_to_keep_pace(film: [Cell], design: Design) {
-  (stride, scale) = (stride_of(design), film[0].animal(:leader)[0].scale)
-  var sightings = 0
-  for kind in Landmark.all {
-    var places = List<F64>()
-    for glimpse, cell in film {
-      for mark in of_class(cell.shapes, "landmark-{kind.name}") {
-        expect mark.origin.y.is_near(cell.ground, 1e-9)
-        places.push(
-          mark.origin.x / scale / stride + F64(moment(:leader, glimpse, film.size)) / 10_000.0
-        )
-      }
-    }
-
-    sightings += places.size
-    for place in places {
-      strides = place - places[0]
-      expect (strides - strides.round()).abs() * stride < 0.011
-    }
-  }
-
-  expect sightings >= film.size
-}
-
-// Every outline of the figure for that moment is on the paper, whole, and at one scale throughout.
-fn expect_whole_animals(film: [Cell], design: Design, runner: Runner) {
-  first = film[0].animal(runner)[0]
-  expect first.scale > 0.0
-  runners = Runners(design)
-  run = if runner == :follower {
-    runners.follower else panic("it has none")
-  } else {
-    runners.leader
-  }
-
-  for glimpse, cell in film {
-    layers = figure.draw(run, moment(runner, glimpse, film.size), design.drum.facing)
-    wanted = layers.flat_map(layer => layer.outlines.map(outline => (layer.ink, outline)))
-    printed = cell.animal(runner)
-    expect printed.size == wanted.size
-    for i, (ink, outline) in wanted {
-      expect printed[i].classes[0] == "ink-{ink.name}"
-      points = printed[i].points.map(point => (point - first.origin) / first.scale)
-      expect outline.all(
-        corner => points.any(
-          point => point.x.is_near(corner.x, rounding) and point.y.is_near(-corner.y, rounding)
-        )
-      )
-    }
-  }
-}
-
-fn expect_nothing_cut_off(film: [Cell]) {
-  for cell in film {
-    all = joined(cell.shapes)
-    expect -cell.width / 2.0 <= all.left() and all.right() <= cell.width / 2.0
-    expect -cell.height <= all.top() and all.bottom() <= 0.0
-  }
-}
-
-fn gaps(ring: [Cell]) -> List<F64> {
-  ring.map(
-    cell => gap_between(cell.animal(:leader) + cell.animal(:follower), cell.animal(:distant))
-  )
-}
-
-fn expect_a_follower_behind(film: [Cell], follower: Follower) {
-  for cell in film {
-    (ahead, behind) = (cell.animal(:leader), cell.animal(:follower))
-    expect joined(behind).right() + 0.5 <= joined(ahead).left()
-    expect (behind[0].scale / ahead[0].scale).is_near(F64(follower.size) / 100.0, 1e-9)
-    expect behind.all(shape => shape.classes.has("coat-{follower.animal.species.name}"))
-  }
-}
-
-fn tallest_leader(ring: [Cell]) -> F64 {
-  ring.map(cell => joined(cell.animal(:leader).map(flattened)).height()).max()
-    else panic("it's empty")
-}
-
-fn panels_height(tab: BrowserTab) -> F64 {
-  tab.texts(css(".drum-panel .height strong"))[0].replace(" mm", "").to_float()
-    else panic("no height")
-}
-
-fn expect_a_running_herd(design: Design) { expect_a_strip_for(design, open_design(design)) }
-
-fn expect_a_strip_for(design: Design, tab: BrowserTab) {
-  // A herd that faces left is measured in a mirror, where all of it has to face right.
-  var film = watch(cut_out(tab), design.drum)
-  if design.drum.facing == :left {
-    for edit cell in film { cell.shapes = cell.shapes.map(shape => shape.mirrored()) }
-  }
-
-  expect_nothing_cut_off(film)
-  expect film.all(cell => joined(cell.animal(:distant)).middle().x < 0.0)
-  expect gaps(film).filter(gap => gap < 0.5) == []
-  expect film[0].animal(:distant)[0].scale >= film[0].animal(:leader)[0].scale / 5.0
-  expect_ground_to_keep_pace(film, design)
-
-  // A tracing only samples each curve, so it can be a little short.
-  expect (panels_height(tab) - tallest_leader(film)).abs() <= 0.52
-  if design.follower is some(follower) { expect_a_follower_behind(film, follower) }
-  for runner in Runner.all {
-    if runner == :follower and design.follower is none {
-      expect film.all(cell => cell.animal(runner).is_empty())
-      continue
-    }
-
-    expect_hooves_on_the_ground(film, design, runner)
-    expect_whole_animals(film, design, runner)
-  }
-}
 
 test "the printed herd runs forward on the ground, for each spin, travel and facing" {
   set_time_limit(120s)
@@ -319,7 +81,7 @@ test "the strip is regrown as the controls change, with nothing left of the one 
     drum: Drum { slots: 8, spin: :clockwise },
   }
 
-  expect_a_strip_for(design, tab)
+  expect_a_running_herd(design, shown_in: tab)
 }
 
 test "in wide cells, the distant animal doesn't stand on the near one's back" {
@@ -437,21 +199,6 @@ test "a random herd runs to the left, alone or with a follower, on the fewest an
 
 const leftward = Drum { travel: :stays_put, facing: :left }
 
-// Each hoof that's down: the ink of the leg that it ends, and how many centimeters of ground it is
-// to the right of the middle of the back.
-fn Cell.planted_hooves(self) -> List<(Text, Int)> {
-  stag = @animal(:leader)
-  down = features_of(stag).hooves.filter(hoof => hoof.bottom().is_near(@ground, 1e-9))
-  down.map(hoof => {
-    ankle = stag
-        .filter(shape => not shape.classes.has("ink-black"))
-        .min_by(shape => (shape.middle() - hoof.middle()).length())
-      else panic("it has no legs")
-    x = hoof.right() - hoof.width() * 12.0 / 29.0 - hoof.origin.x
-    (ankle.classes[0], (x / hoof.scale.abs()).round().to_int_clamped())
-  })
-}
-
 test "a stag that faces left lands on its near hind leg, and pushes off from its far foreleg" {
   set_time_limit(120s)
   tab = open_design(Design { drum: leftward })
@@ -475,7 +222,7 @@ test "a calf that faces left is on its leader's right" {
   set_time_limit(120s)
   design = Design { drum: leftward, follower: Design {}.calf() }
   tab = open_design(design)
-  expect_a_strip_for(design, tab)
+  expect_a_running_herd(design, shown_in: tab)
   expect panels_height(tab) == 21.0
   expect tab.texts(css(".keeping-up strong")) == ["two strides of 165 cm"]
 }
@@ -484,11 +231,11 @@ test "a calf takes two strides to its leader's one, and the grass goes by with b
   set_time_limit(120s)
   design = Design { follower: Design {}.calf() }
   tab = open_design(design)
-  expect_a_strip_for(design, tab)
+  expect_a_running_herd(design, shown_in: tab)
 
   film = watch(cut_out(tab), design.drum)
   numerals = [0, 1, 2, 3].map(foot => {
-    down = film.filter(cell => hoof_of(cell, :follower, foot).bottom().is_near(cell.ground, 1e-9))
+    down = film.filter(cell => cell.hooves(:follower)[foot].bottom().is_near(cell.ground, 1e-9))
     down.map(cell => cell.numeral).join(" ")
   })
 
@@ -498,18 +245,14 @@ test "a calf takes two strides to its leader's one, and the grass goes by with b
 
   // From drawing 1 to drawing 2, the left hind hooves and a tuft all go back by 30 cm.
   places = film[..2].map(cell => [
-    hoof_of(cell, :leader, 0).left(),
-    hoof_of(cell, :follower, 0).left(),
+    cell.hooves(:leader)[0].left(),
+    cell.hooves(:follower)[0].left(),
     (of_class(cell.shapes, "landmark-tuft").last() else panic("there's no tuft")).origin.x,
   ])
   scale = film[0].animal(:leader)[0].scale
   for i in 0..3 {
     expect ((places[0][i] - places[1][i]) / scale).is_near(30.0, 2.0 * rounding)
   }
-}
-
-fn hoof_of(cell: Cell, runner: Runner, foot: Int) -> Shape {
-  features_of(cell.animal(runner)).hooves[foot]
 }
 
 test "a huge giraffe follows a small ram, in wide cells and in the narrowest" {
