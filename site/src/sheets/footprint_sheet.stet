@@ -6,6 +6,7 @@ import ../rules/drum { Drum }
 import ../rules/gait { Foot }
 import ../rules/ground
 import ../rules/run { Run, ticks_per_stride }
+import ../views/drawings { figure_id }
 import ../views/gait_panel { StanceBars }
 import ../views/wording
 import ./paper { Paper }
@@ -93,7 +94,7 @@ view Timing(poses: Poses, role: Role, drum: Drum) {
   for drawing in 0..drum.drawings() {
     x = width * F64(tick_of(drum, drawing)) / F64(ticks_per_stride)
     <use
-      href="#{if role == :leader { "figure" } else { "follower" }}-{drawing}"
+      href="#{figure_id(role, drawing)}"
       transform="translate({x} -5) scale({F64(drum.facing.ahead) * @scale} {@scale})"
     />
     <path class="cut" d="M {x} -3 v 44"/>

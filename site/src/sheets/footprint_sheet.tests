@@ -49,7 +49,7 @@ test "the chart shows the stride that's taken, and not the one that was asked fo
 test "each drawing stands over its own moment of the stride" {
   tab = open_paused()
   tab.type("Slots", "11")
-  expect number(tab, ".printout-footprints use[href='#figure-5']", "transform") == 111.0
+  expect number(tab, ".printout-footprints use[href='#figure-leader-5']", "transform") == 111.0
   expect number(tab, ".timing.foot-right_fore .stance", "x") == 52.0
 }
 

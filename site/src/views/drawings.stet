@@ -3,21 +3,25 @@
 import ../art/figure { Extent }
 import ../art/layout { earth_height }
 import ../art/strip { Strip, distant_figure, tick_of }
+import ../rules/design { Role }
 import ./beast { Beast }
 import ./landmarks { Landmarks }
+
+// The definition of one animal as it is in a drawing, with its own coat and size.
+pub fn figure_id(role: Role, drawing: Int) -> HtmlName { "figure-{role.name}-{drawing}" }
 
 pub view Definitions(strip: Strip) {
   <svg class="definitions" aria-hidden="true">
     <defs>
       for drawing, figure in strip.leader.figures key drawing {
-        <g id="figure-{drawing}"><Beast figure={figure}/></g>
+        <g id={figure_id(:leader, drawing)}><Beast figure={figure}/></g>
         <Drawing strip={strip} drawing={drawing}/>
       }
       if strip.follower is some(follower) {
         run = follower.poses.run
         for drawing, figure in follower.poses.figures key drawing {
           <g
-            id="follower-{drawing}"
+            id={figure_id(:follower, drawing)}
             class="coat-{run.animal.species.name}"
             transform="scale({run.scale()})"
           >
@@ -37,7 +41,7 @@ view Drawing(strip: Strip, drawing: Int) {
   <g id="drawing-{drawing}" transform="scale({strip.drum.facing.ahead} 1)">
     <use
       class="distant"
-      href="#figure-{distant_figure(strip.drum, drawing)}"
+      href="#{figure_id(:leader, distant_figure(strip.drum, drawing))}"
       transform="translate({strip.layout.distant_x} {-strip.layout.horizon}) scale({strip.layout.distant_scale}) {centered(strip.leader.extent)}"
     />
     <g
@@ -51,9 +55,9 @@ view Drawing(strip: Strip, drawing: Int) {
         right={strip.extent.middle() + @half_cell}
         depth={earth_height / strip.layout.scale}
       />
-      <use class="leader" href="#figure-{drawing}"/>
+      <use class="leader" href="#{figure_id(:leader, drawing)}"/>
       if strip.follower is some(follower) {
-        <use class="follower" href="#follower-{drawing}" x={follower.x}/>
+        <use class="follower" href="#{figure_id(:follower, drawing)}" x={follower.x}/>
       }
     </g>
   </g>

@@ -24,12 +24,18 @@ fn room_for(run: Run) -> Extent {
     .scaled(run.scale())
 }
 
-// The room that the animals take up together, and how far ahead of the leader the follower is.
-fn lineup(runners: Runners) -> (Extent, F64) {
-  leader = room_for(runners.leader)
-  follower = room_for(runners.follower else return (leader, 0.0))
-  x = follower.place_behind(leader, spacing)
-  (leader.joined(follower.moved(x)), x)
+// The middle of the follower's back is `x` centimeters ahead of the leader's, which is negative.
+data Following { run: Run, x: F64 }
+
+// `extent` is the room that the leader and any follower take up together.
+data Lineup { extent: Extent, follower: Following? = none }
+
+fn Lineup.new(runners: Runners) -> Lineup {
+  ahead = room_for(runners.leader)
+  run = runners.follower else return Lineup { extent: ahead }
+  behind = room_for(run)
+  x = behind.place_behind(ahead, spacing)
+  Lineup { extent: ahead.joined(behind.moved(x)), follower: Following { run, x } }
 }
 
 fn description(runners: Runners) -> Text {
@@ -41,8 +47,8 @@ fn description(runners: Runners) -> Text {
 // The scene is laid out facing right, and is mirrored as a whole if the herd faces left.
 pub view Stage(runners: Runners, facing: Facing, on.step) {
   var shows_bones = false
-  live places = lineup(runners)
-  live extent = @places.0
+  live lineup = Lineup(runners)
+  live extent = @lineup.extent
   live height = view_height(@extent)
   live width = @height * 2.2
   live left = @extent.middle() - @width / 2.0
@@ -62,9 +68,9 @@ pub view Stage(runners: Runners, facing: Facing, on.step) {
         />
         <rect class="earth" x={@left} width={@width} height={@height}/>
         <Prints run={runners.leader} facing={facing} left={@left - 10.0}/>
-        if runners.follower is some(run) {
-          <g class="trail" transform="translate({@places.1} 0)">
-            <Prints run={run} facing={facing} left={@left - @places.1 - 10.0}/>
+        if @lineup.follower is some(Following { run, x }) {
+          <g class="trail" transform="translate({x} 0)">
+            <Prints run={run} facing={facing} left={@left - x - 10.0}/>
           </g>
         }
         <Landmarks
@@ -76,10 +82,10 @@ pub view Stage(runners: Runners, facing: Facing, on.step) {
         <g class="leader">
           <Runner run={runners.leader} facing={facing} shows_bones={@shows_bones}/>
         </g>
-        if runners.follower is some(run) {
+        if @lineup.follower is some(Following { run, x }) {
           <g
             class="follower coat-{run.animal.species.name}"
-            transform="translate({@places.1} 0) scale({run.scale()})"
+            transform="translate({x} 0) scale({run.scale()})"
           >
             <Runner run={run} facing={facing} shows_bones={@shows_bones}/>
           </g>

@@ -133,8 +133,10 @@ test "at any moment, both animals are whole and apart" (
   facing: Facing,
 ) {
   runners = Runners(Design { ..design, follower })
-  run = runners.run_of(:follower)
-  (extent, x) = lineup(runners)
+  lineup = Lineup(runners)
+  extent = lineup.extent
+  Following { run, x } = lineup.follower else panic("it has a follower")
+  expect run == runners.follower
   ahead = figure.extent_of([figure.draw(runners.leader, tick, facing)])
   behind = figure.extent_of([figure.draw(run, tick, facing)]).scaled(run.scale()).moved(x)
   expect behind.right + 10.0 < ahead.left
