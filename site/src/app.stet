@@ -53,7 +53,7 @@ view Page() {
       </div>
       <DrumPanel drum={edit @design.drum} strip={@strip}/>
     </Bench>
-    <PrintPanel strip={@strip}/>
+    <PrintPanel strip={@strip} shortened_by={@runners.shortened_by}/>
     <toasts.ToastList/>
   </Main>
 }

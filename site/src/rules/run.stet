@@ -71,13 +71,6 @@ pub fn Run.keeping_up(animal: Animal, size: AnimalSize, gait: Gait, stride: Stri
   Run { animal, size, gait, stride, strides }
 }
 
-pub fn Run.is_shortened(self) -> Bool { @stride < @gait.wanted_stride }
-
-pub proof fn shortening_is_reported(animal: Animal, gait: Gait) {
-  claim Run(animal, gait).is_shortened()
-    == not is_within_reach(gait.wanted_stride, 1, gait.stance, animal.legs, 100)
-}
-
 // How far the ground has moved back since the herd's stride began.
 pub fn Run.traveled(self, tick: Tick) -> Int { @stride * tick }
 

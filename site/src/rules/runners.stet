@@ -50,7 +50,7 @@ pub fn Runners.new(design: Design) -> Runners {
   }
 
   var leader = Run(design.animal, design.gait)
-  var shortened_by: Role? = if leader.is_shortened() { :leader } else { none }
+  var shortened_by: Role? = if leader.stride < design.gait.wanted_stride { :leader } else { none }
   follower = design.follower else return Runners { leader, follower: none, shortened_by }
 
   most = reach(2, follower.timing.stance, follower.animal.legs, follower.size)
@@ -65,6 +65,12 @@ pub fn Runners.new(design: Design) -> Runners {
     follower: Run.keeping_up(follower.animal, follower.size, gait, leader.stride),
     shortened_by,
   }
+}
+
+// The gait's panel and the chart both go by `shortened_by`, for an animal that's alone or a pair.
+pub proof fn shortening_is_reported(design: Design) {
+  spec runners = Runners(design)
+  claim (runners.shortened_by is not none) == (runners.leader.stride < design.gait.wanted_stride)
 }
 
 pub fn Runners.run_of(self, role: Role) -> Run {

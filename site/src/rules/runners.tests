@@ -1,5 +1,6 @@
 import ./animal { Animal, AnimalSize, Species }
 import ./design { Follower }
+import ./gait { Timing }
 import ./named_gaits { NamedGait }
 
 fn pair(leader: Species, follower: Species, size: AnimalSize, named: NamedGait) -> Runners {
@@ -12,6 +13,14 @@ fn pair(leader: Species, follower: Species, size: AnimalSize, named: NamedGait) 
 // The herd's stride, whose legs shortened it, and the length of the follower's.
 fn outcome(runners: Runners) -> (Int, Role?, F64?) {
   (runners.leader.stride, runners.shortened_by, runners.follower.map(run => run.own_stride()))
+}
+
+test "an animal that's alone is named once its stride is beyond its reach" {
+  // Legs of 100 cm sweep 75 cm, which is 60% of 125 cm.
+  animal = Animal { ..Animal(:horse), legs: 100 }
+  timing = Timing { ..NamedGait.walk.gait().timing(), stance: 60 }
+  expect outcome(Runners(Design { animal, gait: timing.gait(125) })) == (125, none, none)
+  expect outcome(Runners(Design { animal, gait: timing.gait(126) })) == (125, :leader, none)
 }
 
 test "the follower takes one stride up to its very reach" {

@@ -20,7 +20,7 @@ test "a stride that's shortened still stretches a leg nearly straight" (
   named: NamedGait,
 ) {
   run = Run(Animal { ..Animal(species), legs: 90 }, Gait { ..named.gait(), wanted_stride: 450 })
-  expect run.is_shortened()
+  expect run.stride < 450
   landing = leg_at(run, :left_hind, 0)
   expect (landing.foot - landing.root).length() > 0.9
 }

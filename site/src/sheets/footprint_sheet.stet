@@ -14,12 +14,15 @@ import ./paper { Paper }
 const left = 24.0
 const width = 222.0
 
-pub view FootprintSheet(poses: Poses, role: Role, drum: Drum) {
+// `shortened_by` is whose legs shortened the herd's stride, which only the leader's chart mentions.
+pub view FootprintSheet(poses: Poses, role: Role, drum: Drum, shortened_by: Role? = none) {
   live gait = poses.run.gait
   live whose = if role == :leader { poses.run.animal.species.label } else { "The follower's" }
 
   <Paper title="{@whose} tracks" note="{wording.gait_name(@gait)}, {wording.flight(@gait)}.">
-    <g transform="translate({left} 52)"><Track run={poses.run} role={role}/></g>
+    <g transform="translate({left} 52)">
+      <Track run={poses.run} role={role} shortened_by={shortened_by}/>
+    </g>
     <g transform="translate({left} 136)"><Timing poses={poses} role={role} drum={drum}/></g>
   </Paper>
 }
@@ -35,7 +38,7 @@ table line_of(foot: Foot) -> F64 {
 const cloven_hoof = "M-3.5-.4Q-4.5-4-1-3.4T4.5-.6ZM-3.5 .4Q-4.5 4-1 3.4T4.5 .6Z"
 const whole_hoof = "M-3.5-2.6C6.5-7.5 6.5 7.5-3.5 2.6V1.2L0 0L-3.5-1.2Z"
 
-view Track(run: Run, role: Role) {
+view Track(run: Run, role: Role, shortened_by: Role?) {
   // It shows at least two of the herd's strides, so both animals' charts have one scale.
   live meters = (2 * run.stride).ceil_div(100)
   live scale = width / F64(100 * @meters)
@@ -48,7 +51,7 @@ view Track(run: Run, role: Role) {
     "One stride is {wording.length(run.own_stride())}"
     if role == :follower {
       if run.strides == 1 { ", the same as the leader's" } else { ", half of the leader's" }
-    } else if run.is_shortened() {
+    } else if shortened_by is not none {
       ", shortened from {run.gait.wanted_stride} cm"
     }
   </text>

@@ -2,6 +2,7 @@
 import icons { Icon }
 import widgets/tabs
 import ../art/strip { Strip }
+import ../rules/design { Role }
 import ../sheets/base_sheet { BaseSheet }
 import ../sheets/footprint_sheet { FootprintSheet }
 import ../sheets/strip_sheet { StripSheet }
@@ -23,7 +24,7 @@ pub fn go_to_sheets() {
   Window.scroll_to("print")
 }
 
-pub view PrintPanel(strip: Strip) {
+pub view PrintPanel(strip: Strip, shortened_by: Role?) {
   var chosen = Sheet.strip
   var is_inked = true
   live sheets = Sheet.all.filter(sheet => sheet != :follower or strip.follower is not none)
@@ -64,7 +65,12 @@ pub view PrintPanel(strip: Strip) {
               :wall => <FirstWallSheet drum={strip.drum} is_inked={@is_inked}/>
               :more_wall => <SecondWallSheet drum={strip.drum} is_inked={@is_inked}/>
               :base => <BaseSheet drum={strip.drum}/>
-              :footprints => <FootprintSheet poses={strip.leader} role={:leader} drum={strip.drum}/>
+              :footprints => <FootprintSheet
+                poses={strip.leader}
+                role={:leader}
+                drum={strip.drum}
+                shortened_by={shortened_by}
+              />
               :follower => if strip.follower is some(follower) {
                 <FootprintSheet poses={follower.poses} role={:follower} drum={strip.drum}/>
               }
