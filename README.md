@@ -82,7 +82,7 @@ The proofs are about the numbers behind the pictures: where the joints are, whic
 - The names of the gaits, which come in order from a walk to a gallop. A walk also needs each foot down for half of the stride.
 - **A swipe changes nothing,** from each slider, on an emulated phone. Two of them are also tried with swipes that go down or diagonally, wobble, veer or are interrupted. (swipes.tests)
 - **A held key is one step,** for the arrows, Page Up, Page Down, Home and End, on each slider. (held_key.tests)
-- **A damaged save** gives the herd that was put in it, or a notice. That's tried on generated designs, at every place in the text. (checksum.tests and saves.tests)
+- **A damaged save** gives the herd that was put in it, or a notice. That's tried on generated designs, at every place in the text. (formats.tests and saves.tests)
 - The controls, saving, undoing and links. A sideways drag is saved however it ends, no mix of tabs, links and reloads loses a design, and the keyboard's focus stays in sight, even when a button scrolls the page.
 
 A tracing doesn't see the style sheets, so for the design that the page starts with, some of its parts are compared with what Chromium lays out for printing. No test looks at the colors of the stage or the controls.

@@ -1,8 +1,8 @@
 // What the browser keeps between visits: the latest design, and the earlier ones that it replaced.
 import storage
 import widgets/toasts
-import ./rules/checksum { from_save, to_save }
 import ./rules/design { Design }
+import ./rules/formats { from_save, to_save }
 import ./rules/past { Past }
 
 live saved =

@@ -26,8 +26,8 @@ pub type Body {
   neck_base: Point,
   pub readonly head: Frame,
   legs: List<Leg>,
-  // This goes from 0 in a walk to 1 in a gallop.
-  pub readonly haste: F64,
+  // This goes from 0 in a walk to 1 in a gallop, as the feet spend less time on the ground.
+  pub readonly effort: F64,
   // How far through the stride it is, in radians, for whatever flutters.
   pub readonly phase: F64,
 }
@@ -44,16 +44,16 @@ pub fn Body.new(run: Run, tick: Tick) -> Body {
 
   animal = run.animal
   trunk = trunk_frame(animal, skeleton.spine_at(run, tick))
-  haste = (F64(64 - run.gait.stance) / 40.0).clamp(0.0, 1.0)
+  effort = (F64(64 - run.gait.stance) / 40.0).clamp(0.0, 1.0)
 
   (neck_degrees, head_degrees, head_length) = carriage(animal.species)
   pitch = trunk.along.degrees()
   neck_base = trunk.at(1.0, 0.1)
-  poll = neck_base + heading(neck_degrees - 12.0 * haste + pitch) * F64(animal.neck + 8)
-  head = Frame(poll, heading(head_degrees + 10.0 * haste + pitch / 2.0) * head_length)
+  poll = neck_base + heading(neck_degrees - 12.0 * effort + pitch) * F64(animal.neck + 8)
+  head = Frame(poll, heading(head_degrees + 10.0 * effort + pitch / 2.0) * head_length)
 
   legs = Foot.all.map(foot => skeleton.leg_in_cm(run, foot, tick))
-  Body { animal, trunk, neck_base, head, legs, haste, phase: tau * F64(tick) / F64(run.period()) }
+  Body { animal, trunk, neck_base, head, legs, effort, phase: tau * F64(tick) / F64(run.period()) }
 }
 
 fn half_depth(animal: Animal) -> F64 { 8.0 + 0.08 * F64(animal.legs) + 0.13 * F64(animal.bulk) }
@@ -116,7 +116,7 @@ pub fn Body.skull(self) -> Outline {
 }
 
 pub fn Body.ear(self) -> Outline {
-  degrees = @head.along.degrees() + 150.0 + @haste * (16.0 + 6.0 * @phase.sin())
+  degrees = @head.along.degrees() + 150.0 + @effort * (16.0 + 6.0 * @phase.sin())
   ribbon(
     curve(@head.at(0.06, 0.08), 19.0, _ => degrees, steps: 4),
     share => 3.4 * (0.5 + 2.6 * share).sin(),
@@ -131,9 +131,9 @@ pub fn Body.tail_line(self, length: F64) -> List<Point> {
     @trunk.at(-@overhang() * 0.55, 0.7),
     min(length, 0.9 * F64(@animal.legs)),
     share => 205.0
-      - 50.0 * @haste
-      + share * (70.0 - 25.0 * @haste)
-      + (6.0 + 14.0 * @haste) * (@phase - 4.0 * share).sin(),
+      - 50.0 * @effort
+      + share * (70.0 - 25.0 * @effort)
+      + (6.0 + 14.0 * @effort) * (@phase - 4.0 * share).sin(),
   )
 }
 

@@ -59,7 +59,7 @@ fn along_neck(body: Body, spacing: Int) -> List<F64> {
 fn mane(body: Body, length: F64) -> List<Outline> {
   neck = body.neck_frame()
   along_neck(body, 8).map(x => {
-    flutter = 14.0 * body.haste * (body.phase + 5.0 * x).sin()
+    flutter = 14.0 * body.effort * (body.phase + 5.0 * x).sin()
     lock_of_hair(neck, x, body.neck_width(x) - 0.1, length, neck.along.degrees() + 110.0 + flutter)
   })
 }
@@ -71,7 +71,7 @@ fn ruff(body: Body) -> List<Outline> {
       x * 0.85,
       0.25 - body.neck_width(x * 0.85),
       22.0,
-      258.0 - 12.0 * body.haste,
+      258.0 - 12.0 * body.effort,
     )
   )
 }

@@ -2,8 +2,8 @@
 import codec
 import json { Json }
 import ./animal { Animal, AnimalSize }
-import ./checksum
 import ./drum { Drum }
+import ./formats
 import ./gait { Gait, Timing }
 import ./named_gaits { NamedGait }
 
@@ -65,10 +65,10 @@ pub fn Design.set_gait(edit self, role: Role, gait: Gait) {
 }
 
 // A design as one word, which is safe in an address.
-pub fn Design.code(self) -> Text { checksum.to_link(codec.base64_url(json.encode(self))) }
+pub fn Design.code(self) -> Text { formats.to_code(codec.base64_url(json.encode(self))) }
 
 pub fn Design.from_code(code: Str) -> Design? {
-  bytes = try codec.from_base64_exact(try checksum.from_link(code), codec.base64_url_safe)
+  bytes = try codec.from_base64_exact(try formats.from_code(code), codec.base64_url_safe)
 
   // If a damaged name were skipped, its part of the design would quietly take the default.
   json.decode_strict<Design>(bytes) catch _ { return none }
@@ -81,7 +81,7 @@ pub proof fn mistyped_code_never_misleads(design: Design, mistyped: Str, at: Int
   require every i in 0..mistyped.size { i == at or mistyped[i] == design.code()[i] }
   claim Design.from_code(mistyped) is none or Design.from_code(mistyped) == design
 
-  checksum.link_shows_change(codec.base64_url(json.encode(design)), mistyped, at)
+  formats.code_shows_change(codec.base64_url(json.encode(design)), mistyped, at)
 }
 
 pub proof fn code_reads_back(design: Design) { claim Design.from_code(design.code()) == design }

@@ -7,7 +7,7 @@ import ../rules/gait { Foot }
 import ../rules/ground
 import ../rules/run { Run, ticks_per_stride }
 import ../views/drawings { figure_id }
-import ../views/gait_panel { StanceBars }
+import ../views/stance_bars { StanceBars }
 import ../views/wording
 import ./paper { Paper }
 
@@ -23,7 +23,7 @@ pub view FootprintSheet(poses: Poses, role: Role, drum: Drum, shortened_by: Role
     <g transform="translate({left} 52)">
       <Track run={poses.run} role={role} shortened_by={shortened_by}/>
     </g>
-    <g transform="translate({left} 136)"><Timing poses={poses} role={role} drum={drum}/></g>
+    <g transform="translate({left} 136)"><FeetDown poses={poses} role={role} drum={drum}/></g>
   </Paper>
 }
 
@@ -81,7 +81,7 @@ fn figure_scale(extent: Extent, drum: Drum) -> F64 {
 }
 
 // Each drawing stands over its moment in the herd's stride.
-view Timing(poses: Poses, role: Role, drum: Drum) {
+view FeetDown(poses: Poses, role: Role, drum: Drum) {
   live scale = figure_scale(poses.extent, drum)
 
   <text class="title" x={1.0 - left} y="-36">"Which feet are down in each drawing"</text>

@@ -2,12 +2,13 @@
 import ../player
 import ../rules/design { Design, Role }
 import ../rules/gait {
-  Foot, Gait, Landing, Strides, longest_stance, longest_stride, shortest_stance, shortest_stride,
+  Foot, Gait, Landing, longest_stance, longest_stride, shortest_stance, shortest_stride,
 }
 import ../rules/named_gaits { NamedGait, gait_at, haste_of, name_of, top_haste }
 import ../rules/run { Run }
 import ../rules/runners { Runners }
 import ./slider { Slider }
+import ./stance_bars { StanceBars }
 import ./wording
 
 pub view GaitPanel(edit design: Design, role: Role, runners: Runners) {
@@ -121,11 +122,4 @@ view Footfall(foot: Foot, run: Run, on.land: Landing) {
     </span>
     <span class="reading" aria-hidden="true">"{run.gait.landing(foot)}%"</span>
   </label>
-}
-
-// The bars fit a lane that's 100 wide for each stride, and 10 high.
-pub view StanceBars(gait: Gait, foot: Foot, strides: Strides = 1) {
-  for i, (start, end) in gait.stance_spans(foot, strides: strides) key i {
-    <rect class="stance" x={start} width={end - start} height="10"/>
-  }
 }

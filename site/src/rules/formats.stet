@@ -1,4 +1,5 @@
-// Shows up damage to a text that would otherwise read as another design.
+// The formats of a save, and of the code that a link has for its herd. Each has a checksum, to show
+// up damage that would otherwise read as another design.
 import crc
 import json { Json }
 
@@ -22,6 +23,8 @@ proof fn checksum_shows_change(text: Str, changed: Str, at: Int) {
 
 // A record as it's saved. That's its JSON, with a checksum of the other fields in front of them.
 pub fn to_save<T: Json>(record: T) -> Text {
+  // The opening brace is cut off so that the checksum is one more field of the same object. A page
+  // from before there were checksums skips that field, and so can still read the save.
   fields = json.encode(record)[1..]
   "{opening}{checksum(fields)}\",{fields}"
 }
@@ -38,20 +41,20 @@ pub fn from_save<T: Json + Owned>(save: Str) -> T? {
   json.decode_strict<T>(text) catch _ { return none }
 }
 
-// A link's herd, with its checksum. Earlier links have no dots, and this has two, so that one wrong
+// A herd's code, with its checksum. Earlier codes have no dots, and this has two, so that one wrong
 // character can't make it pass for one of those.
-pub fn to_link(herd: Str) -> Text { "2.{checksum(herd)}.{herd}" }
+pub fn to_code(herd: Str) -> Text { "2.{checksum(herd)}.{herd}" }
 
-pub fn from_link(code: Str) -> Str? {
+pub fn from_code(code: Str) -> Str? {
   (_, some(herd)) = code.cut_last('.') else return code
-  if code == to_link(herd) { herd } else { none }
+  if code == to_code(herd) { herd } else { none }
 }
 
-pub proof fn link_shows_change(herd: Str, mistyped: Str, at: Int) {
-  require 0 <= at < to_link(herd).size, mistyped.size == to_link(herd).size
-  require every i in 0..mistyped.size { i == at or mistyped[i] == to_link(herd)[i] }
-  claim from_link(mistyped) is none or from_link(mistyped) == herd
+pub proof fn code_shows_change(herd: Str, mistyped: Str, at: Int) {
+  require 0 <= at < to_code(herd).size, mistyped.size == to_code(herd).size
+  require every i in 0..mistyped.size { i == at or mistyped[i] == to_code(herd)[i] }
+  claim from_code(mistyped) is none or from_code(mistyped) == herd
 
   // The herd comes after the 2, the checksum and both dots.
-  if from_link(mistyped) is some(found) { checksum_shows_change(herd, found, at - 11) }
+  if from_code(mistyped) is some(found) { checksum_shows_change(herd, found, at - 11) }
 }
