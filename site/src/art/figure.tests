@@ -1,10 +1,6 @@
 import ../rules/animal { Animal, Horns }
 import ../rules/named_gaits { NamedGait }
 import ../rules/gait { Foot, Gait }
-import ../rules/point { Point }
-import ../spacing { flattened }
-import ../tracing { shapes_of }
-import ./outline { path_of }
 
 test "every build can be drawn in every gait" (
   animal: Animal,
@@ -83,16 +79,6 @@ test "nothing that's drawn goes into the ground" (animal: Animal, gait: Gait, is
   expect clearance(Run(build, gait)) > -0.01
 }
 
-test "the pieces of a figure cover each curve that's drawn" (first: (i8, i8), rest: [(i8, i8)]) {
-  outline = ([first] + rest).map(((x, y)) => Point(F64(x), F64(y)))
-  pieces = pieces_of([[Layer(:coat, [outline])]])
-  for point in flattened(shapes_of(path_of([outline]), "scale(1 -1)")[0]).points {
-    expect pieces.any(
-      piece => piece.left - 1e-9 <= point.x <= piece.right + 1e-9 and point.y <= piece.top + 1e-9
-    )
-  }
-}
-
 test "at half size, two strides are each drawn as the full size's one" (
   animal: Animal,
   gait: Gait,
@@ -107,17 +93,4 @@ test "at half size, two strides are each drawn as the full size's one" (
   )
   expect corners[0].size == corners[1].size
   for i, corner in corners[0] { expect (corner - corners[1][i]).length() < 1e-6 }
-}
-
-test "a figure's height is that of the curves that are drawn" (first: (i8, i8), rest: [(i8, i8)]) {
-  outline = ([first] + rest).map(((x, y)) => Point(F64(x), F64(y)))
-  traced = flattened(shapes_of(path_of([outline]), "")[0]).height()
-
-  // Between two of its six samples, a curve bulges by no more than this at each end.
-  expect traced - 1e-9 <= height_of([Layer(:coat, [outline])]) <= traced + 2.0 * 255.0 / 144.0
-}
-
-test "a figure that's in the air is no taller for it" {
-  diamond = [Point(0.0, 10.0), Point(4.0, 14.0), Point(0.0, 18.0), Point(-4.0, 14.0)]
-  expect height_of([Layer(:coat, [diamond])]) == 6.0
 }

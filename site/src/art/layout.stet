@@ -2,7 +2,7 @@
 // animal, and a scale is the millimeters of paper for each of those. Other lengths are in
 // millimeters, from the middle of the bottom of the cell.
 import ../rules/animal { Length }
-import ./figure { Extent }
+import ./extent { Extent }
 
 pub const earth_height = 4.5
 const margin = 0.75
@@ -11,8 +11,8 @@ const margin = 0.75
 const gap = 0.56
 const least_share = 0.202
 
-// `pieces` cover the near animals' outlines in all of their drawings, and `extent` covers the
-// pieces. `nose_to_tail` is its width without the bare ground between a leader and a follower. The
+// `boxes` cover the near animals' outlines in all of their drawings, and `extent` covers the
+// boxes. `nose_to_tail` is its width without the bare ground between a leader and a follower. The
 // distant animal is a copy of the leader.
 pub data Cell {
   width: F64,
@@ -20,7 +20,7 @@ pub data Cell {
   extent: Extent,
   nose_to_tail: F64,
   leader: Extent,
-  pieces: List<Extent>,
+  boxes: List<Extent>,
   legs: Length,
 }
   where 20.0 <= width <= 80.0
@@ -31,7 +31,7 @@ pub data Cell {
     and leader.right <= extent.right
     and leader.top <= extent.top
     and 0.85 * extent.width() <= nose_to_tail <= extent.width()
-    and pieces.all(piece => covers(extent, piece))
+    and boxes.all(box => covers(extent, box))
 
 // Rounding errors only have a bound if the numbers do, so this one is wider than any two builds.
 fn is_sensible(extent: Extent) -> Bool {
@@ -40,9 +40,9 @@ fn is_sensible(extent: Extent) -> Bool {
     and 50.0 <= extent.top <= 1000.0
 }
 
-fn covers(extent: Extent, piece: Extent) -> Bool {
-  extent.left - 0.001 <= piece.left <= piece.right <= extent.right + 0.001
-    and -1000.0 <= piece.top <= extent.top + 0.001
+fn covers(extent: Extent, box: Extent) -> Bool {
+  extent.left - 0.001 <= box.left <= box.right <= extent.right + 0.001
+    and -1000.0 <= box.top <= extent.top + 0.001
 }
 
 // The near animals stand on the earth, in the middle. The distant one stands on the horizon.
@@ -51,28 +51,22 @@ pub data Layout { scale: F64, horizon: F64, distant_x: F64, distant_scale: F64 }
 // How far a point of an extent is from the middle of it, on the paper.
 spec fn on_paper(extent: Extent, x: F64, scale: F64) -> F64 { (x - extent.middle()) * scale }
 
-// Whether a piece of a near animal is well behind or well ahead of the whole distant one.
-spec fn is_beside(
-  cell: Cell,
-  piece: Extent,
-  scale: F64,
-  distant_x: F64,
-  distant_scale: F64,
-) -> Bool {
-  on_paper(cell.extent, piece.right, scale) + 0.55
+// Whether a box of a near animal is well behind or well ahead of the whole distant one.
+spec fn is_beside(cell: Cell, box: Extent, scale: F64, distant_x: F64, distant_scale: F64) -> Bool {
+  on_paper(cell.extent, box.right, scale) + 0.55
       <= distant_x + on_paper(cell.leader, cell.leader.left, distant_scale)
-    or on_paper(cell.extent, piece.left, scale) - 0.55
+    or on_paper(cell.extent, box.left, scale) - 0.55
       >= distant_x + on_paper(cell.leader, cell.leader.right, distant_scale)
 }
 
-spec fn is_below(piece: Extent, scale: F64, horizon: F64) -> Bool {
-  4.5 + piece.top * scale + 0.55 <= horizon
+spec fn is_below(box: Extent, scale: F64, horizon: F64) -> Bool {
+  4.5 + box.top * scale + 0.55 <= horizon
 }
 
 pub spec fn keeps_apart(cell: Cell, layout: Layout) -> Bool {
-  every piece in cell.pieces {
-    is_beside(cell, piece, layout.scale, layout.distant_x, layout.distant_scale)
-      or is_below(piece, layout.scale, layout.horizon)
+  every box in cell.boxes {
+    is_beside(cell, box, layout.scale, layout.distant_x, layout.distant_scale)
+      or is_below(box, layout.scale, layout.horizon)
   }
 }
 
@@ -142,19 +136,19 @@ fn Cell.room_above(self, horizon: F64) -> F64 {
   (@height - horizon - margin) / @leader.top
 }
 
-// How high the horizon has to be for the distant animal to clear one piece of a near one.
-fn Cell.horizon_over(self, piece: Extent, scale: F64, distant_x: F64, distant_scale: F64) -> F64 {
-  proved require covers(@extent, piece), -80.0 <= distant_x <= 0.0
+// How high the horizon has to be for the distant animal to clear one box of a near one.
+fn Cell.horizon_over(self, box: Extent, scale: F64, distant_x: F64, distant_scale: F64) -> F64 {
+  proved require covers(@extent, box), -80.0 <= distant_x <= 0.0
   proved require 0.0 <= scale <= 1.0, 0.0 <= distant_scale <= 1.0
-  claim is_beside(self, piece, scale, distant_x, distant_scale) or is_below(piece, scale, result)
+  claim is_beside(self, box, scale, distant_x, distant_scale) or is_below(box, scale, result)
   claim result <= 5.07 + @extent.top * scale
 
   middle = @extent.middle()
   left = distant_x + (@leader.left - @leader.middle()) * distant_scale - gap
   right = distant_x + (@leader.right - @leader.middle()) * distant_scale + gap
-  if (piece.right - middle) * scale <= left or (piece.left - middle) * scale >= right { return 0.0 }
+  if (box.right - middle) * scale <= left or (box.left - middle) * scale >= right { return 0.0 }
 
-  earth_height + piece.top * scale + gap
+  earth_height + box.top * scale + gap
 }
 
 // Stands the animals at these scales, with the horizon no higher than it has to be.
@@ -167,13 +161,13 @@ fn Cell.arranged(self, scale: F64, distant_scale: F64) -> Layout {
 
   distant_x = -0.24 * @width
   var horizon = @lowest_horizon(scale)
-  for i, piece in @pieces {
+  for i, box in @boxes {
     invariant 16.0 <= horizon <= max(0.8 * @height, 5.07 + @extent.top * scale)
-    invariant every done in @pieces[..i] {
+    invariant every done in @boxes[..i] {
       is_beside(self, done, scale, distant_x, distant_scale) or is_below(done, scale, horizon)
     }
 
-    horizon = max(horizon, @horizon_over(piece, scale, distant_x, distant_scale))
+    horizon = max(horizon, @horizon_over(box, scale, distant_x, distant_scale))
   }
 
   Layout { scale, horizon, distant_x, distant_scale }

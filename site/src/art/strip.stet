@@ -4,7 +4,8 @@ import ../rules/drum { Drum }
 import ../rules/measures { Measures, millimeters }
 import ../rules/run { Run, Tick, ticks_per_stride }
 import ../rules/runners { Runners }
-import ./figure { Extent, Figure }
+import ./extent { Extent, boxes_of, extent_of, height_of }
+import ./figure { Figure }
 import ./layout { Cell, Layout, is_large_enough, keeps_apart }
 
 // One animal in each of the drawings. The figures are at full size, and `extent` is at its own.
@@ -92,7 +93,7 @@ fn Poses.new(run: Run, drum: Drum) -> Poses {
     drum.drawings(),
     drawing => figure.draw(run, tick_of(drum, drawing), drum.facing),
   )
-  extent = figure.extent_of(figures).scaled(run.scale())
+  extent = extent_of(figures).scaled(run.scale())
   Poses { run, figures, extent }
 }
 
@@ -104,31 +105,31 @@ fn Following.new(take poses: Poses, ahead: Extent, width: F64, height: F64) -> F
 }
 
 fn cell_for(width: F64, height: F64, leader: Poses, follower: Following?) -> Cell {
-  // It leaves out no piece of either animal.
+  // It leaves out no box of either animal.
   claim result.width == width and result.height == height and result.leader == leader.extent
-  claim every piece in figure.pieces_of(leader.figures) { result.pieces.has(piece) }
+  claim every box in boxes_of(leader.figures) { result.boxes.has(box) }
   claim if follower is some(Following { poses, x }) {
-    every piece in figure.pieces_of(poses.figures) {
-      result.pieces.has(piece.scaled(poses.run.scale()).moved(x))
+    every box in boxes_of(poses.figures) {
+      result.boxes.has(box.scaled(poses.run.scale()).moved(x))
     }
   }
 
   var extent = leader.extent, nose_to_tail = leader.extent.width()
-  var pieces = figure.pieces_of(leader.figures)
+  var boxes = boxes_of(leader.figures)
   if follower is some(Following { poses, x }) {
     extent = extent.joined(poses.extent.moved(x))
     nose_to_tail += poses.extent.width()
-    pieces += figure.pieces_of(poses.figures).map(piece => piece.scaled(poses.run.scale()).moved(x))
+    boxes += boxes_of(poses.figures).map(box => box.scaled(poses.run.scale()).moved(x))
   }
 
-  // allow(slow-guard): Checking the pieces once costs far less than finding them.
+  // allow(slow-guard): Checking the boxes once costs far less than finding them.
   Cell {
     width,
     height,
     extent,
     nose_to_tail,
     leader: leader.extent,
-    pieces,
+    boxes,
     legs: leader.run.animal.legs,
   }
 }
@@ -156,6 +157,6 @@ pub fn Strip.length(self) -> F64 { @cell_width * F64(@drum.drawings()) }
 // The height on paper of the leader's tallest drawing.
 pub fn Strip.leaders_height(self) -> F64 {
   tallest =
-    @leader.figures.map(layers => figure.height_of(layers)).max() else panic("a strip has drawings")
+    @leader.figures.map(layers => height_of(layers)).max() else panic("a strip has drawings")
   tallest * @layout.scale
 }

@@ -1,5 +1,5 @@
 // A chart of where one animal's feet land, and when.
-import ../art/figure { Extent }
+import ../art/extent { Extent }
 import ../art/strip { Poses, tick_of }
 import ../rules/design { Role }
 import ../rules/drum { Drum }

@@ -1,5 +1,6 @@
 // The controls for an animal's build, and for which animal that is.
 import icons { Icon }
+import ../art/extent { extent_of }
 import ../art/figure
 import ../rules/animal {
   Animal, Horns, Species, longest_horns, longest_neck, longest_part, shortest_neck, shortest_part,
@@ -137,7 +138,7 @@ fn true_size(follower: Follower) -> Text {
 
 view Portrait(species: Species) {
   live pose = figure.draw(Run(Animal(species), NamedGait.trot.gait()), 3000, :right)
-  live extent = figure.extent_of([@pose])
+  live extent = extent_of([@pose])
 
   <svg
     class="coat-{species.name}"

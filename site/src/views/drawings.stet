@@ -1,6 +1,6 @@
 // The strip's drawings. Each is defined once, and then used by the previews and the printed sheets
 // alike. A drawing's origin is the middle of the bottom of its cell.
-import ../art/figure { Extent }
+import ../art/extent { Extent }
 import ../art/layout { earth_height }
 import ../art/strip { Strip, distant_figure, tick_of }
 import ../rules/design { Role }

@@ -1,7 +1,8 @@
 // The leader and any follower, large and moving smoothly, with the buttons that play them.
 import icons { Icon }
 import ../art/body { Body }
-import ../art/figure { Extent }
+import ../art/extent { Extent, extent_of }
+import ../art/figure
 import ../art/outline { coordinates }
 import ../player
 import ../rules/facing { Facing }
@@ -20,7 +21,7 @@ const spacing = 35.0
 
 // It takes the same room from either side.
 fn room_for(run: Run) -> Extent {
-  figure.extent_of(List.filled_by(8, i => figure.draw(run, i * run.period() / 8, :right)))
+  extent_of(List.filled_by(8, i => figure.draw(run, i * run.period() / 8, :right)))
     .scaled(run.scale())
 }
 

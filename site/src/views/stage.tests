@@ -137,8 +137,8 @@ test "at any moment, both animals are whole and apart" (
   extent = lineup.extent
   Following { run, x } = lineup.follower else panic("it has a follower")
   expect run == runners.follower
-  ahead = figure.extent_of([figure.draw(runners.leader, tick, facing)])
-  behind = figure.extent_of([figure.draw(run, tick, facing)]).scaled(run.scale()).moved(x)
+  ahead = extent_of([figure.draw(runners.leader, tick, facing)])
+  behind = extent_of([figure.draw(run, tick, facing)]).scaled(run.scale()).moved(x)
   expect behind.right + 10.0 < ahead.left
 
   (half_width, sky) = (1.1 * view_height(extent), 0.89 * view_height(extent))
