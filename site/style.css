@@ -157,7 +157,8 @@
   @media (min-height: 36rem) {
     .stage { position: sticky; top: 0; z-index: 1 }
 
-    /* A control that gets the focus stops below the stage's picture and its row of buttons. */
+    /* A control that gets the focus stops below the stage's picture and its row of buttons.
+       The 2.2 is `aspect_ratio`, in src/views/stage.stet. */
     .studio .panel :is(button, input) { scroll-margin-top: calc(100vw / 2.2 + 3rem) }
   }
 }

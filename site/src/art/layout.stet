@@ -7,9 +7,20 @@ import ./extent { Extent }
 pub const earth_height = 4.5
 const margin = 0.75
 
-// These are a little over the 0.5 mm and the fifth that are promised, since paths are rounded.
+// Each of these is a little over what's promised, to allow for rounding. That's 0.5 mm between two
+// animals, four fifths of their full size for the near ones, and a fifth of the leader's size for
+// the distant one.
 const gap = 0.56
-const least_share = 0.202
+const least_near_share = 0.81
+const least_distant_share = 0.202
+
+// Where the middle of the distant animal is, as a share of the cell's width. It goes to the rear,
+// away from the leader's head, but it may be almost half as wide as the cell, so a whole quarter
+// would bring it too near the edge.
+const distant_offset = -0.24
+
+// A leg's length and this many centimeters is just above the bulkiest back, apart from any hump.
+const back_clearance = 22
 
 // `boxes` cover the near animals' outlines in all of their drawings, and `extent` covers the
 // boxes. `nose_to_tail` is its width without the bare ground between a leader and a follower. The
@@ -90,13 +101,13 @@ fn Cell.full_scale(self) -> F64 {
   filling_scale(@width, @height, @extent.width(), @extent.top)
 }
 
-// The least that they may shrink to. The bare ground between them counts against the fifth that
-// they may lose.
+// The least that they may shrink to. It's a share of the scale at which they'd fill the cell nose
+// to tail, so the bare ground between them counts as part of their shrinking.
 fn Cell.least_scale(self) -> F64 {
   claim 0.0 <= result <= @full_scale()
-  claim result * @extent.top <= 0.81 * (@height - 5.249)
+  claim result * @extent.top <= least_near_share * (@height - 5.249)
 
-  0.81 * filling_scale(@width, @height, @nose_to_tail, @extent.top)
+  least_near_share * filling_scale(@width, @height, @nose_to_tail, @extent.top)
 }
 
 // Whether animals of this length, nose to tail, have four fifths of the size that fills a cell.
@@ -120,12 +131,12 @@ pub proof fn spacing_is_enough(cell: Cell, behind: Extent, scale: F64) {
   prove 0.5 <= bare <= 80.0 and bare * scale >= 0.559
 }
 
-// The horizon is about level with the leader's back, unless it has to be higher.
+// The horizon is just above the leader's back, unless it has to be higher.
 fn Cell.lowest_horizon(self, scale: F64) -> F64 {
   proved require 0.0 <= scale <= 1.0
   claim 16.0 <= result <= 0.8 * @height
 
-  (earth_height + F64(@legs + 22) * scale).clamp(0.5 * @height, 0.8 * @height)
+  (earth_height + F64(@legs + back_clearance) * scale).clamp(0.5 * @height, 0.8 * @height)
 }
 
 // The largest scale at which the distant animal fits above a horizon.
@@ -155,11 +166,11 @@ fn Cell.horizon_over(self, box: Extent, scale: F64, distant_x: F64, distant_scal
 fn Cell.arranged(self, scale: F64, distant_scale: F64) -> Layout {
   proved require 0.0 <= scale <= 1.0, 0.0 <= distant_scale <= 1.0
   claim result.scale == scale and result.distant_scale == distant_scale
-  claim result.distant_x == -0.24 * @width
+  claim result.distant_x == distant_offset * @width
   claim keeps_apart(self, result)
   claim 16.0 <= result.horizon <= max(0.8 * @height, 5.07 + @extent.top * scale) <= 2000.0
 
-  distant_x = -0.24 * @width
+  distant_x = distant_offset * @width
   var horizon = @lowest_horizon(scale)
   for i, box in @boxes {
     invariant 16.0 <= horizon <= max(0.8 * @height, 5.07 + @extent.top * scale)
@@ -195,7 +206,7 @@ proof fn smaller_animals_fit(cell: Cell, layout: Layout, full: F64) {
   require full * cell.extent.width() <= cell.width - 1.499,
     full * cell.extent.top <= cell.height - 5.249
   require 0.0 <= layout.scale <= full, 0.0 <= layout.distant_scale <= full / 2.0
-  require layout.distant_x == -0.24 * cell.width, 16.0 <= layout.horizon
+  require layout.distant_x == distant_offset * cell.width, 16.0 <= layout.horizon
   require layout.horizon + cell.leader.top * layout.distant_scale <= cell.height - 0.5
   claim is_inside(cell, cell.extent, 0.0, 4.5, layout.scale)
   claim is_inside(cell, cell.leader, layout.distant_x, layout.horizon, layout.distant_scale)
@@ -205,9 +216,9 @@ proof fn smaller_animals_fit(cell: Cell, layout: Layout, full: F64) {
 }
 
 proof fn one_fits_over_the_other(cell: Cell, least: F64, horizon: F64) {
-  require 0.0 <= least <= 0.9, least * cell.extent.top <= 0.81 * (cell.height - 5.249)
+  require 0.0 <= least <= 0.9, least * cell.extent.top <= least_near_share * (cell.height - 5.249)
   require 16.0 <= horizon <= max(0.8 * cell.height, 5.07 + cell.extent.top * least)
-  claim horizon + cell.leader.top * (least_share * least) <= cell.height - 0.5
+  claim horizon + cell.leader.top * (least_distant_share * least) <= cell.height - 0.5
 }
 
 // The layout is the same for every drawing, so that no animal jumps or changes size.
@@ -222,7 +233,7 @@ pub fn Layout.new(cell: Cell) -> Layout {
   // The distant animal gives way first, and the near ones only if that isn't enough.
   full = cell.full_scale()
   var distant_scale = min(full / 2.0, cell.room_above(cell.lowest_horizon(full)))
-  while distant_scale > least_share * full {
+  while distant_scale > least_distant_share * full {
     invariant distant_scale <= full / 2.0
 
     layout = cell.arranged(full, distant_scale)
@@ -239,7 +250,7 @@ pub fn Layout.new(cell: Cell) -> Layout {
   while scale > least {
     invariant scale <= full
 
-    layout = cell.arranged(scale, least_share * scale)
+    layout = cell.arranged(scale, least_distant_share * scale)
     if cell.has_room_for(layout) {
       proof smaller_animals_fit(cell, layout, full)
       return layout
@@ -249,7 +260,7 @@ pub fn Layout.new(cell: Cell) -> Layout {
   }
 
   // At this size, the distant animal fits over the very top of the near ones.
-  layout = cell.arranged(least, least_share * least)
+  layout = cell.arranged(least, least_distant_share * least)
   proof one_fits_over_the_other(cell, least, layout.horizon)
   proof smaller_animals_fit(cell, layout, full)
   layout

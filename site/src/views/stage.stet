@@ -12,6 +12,10 @@ import ../rules/runners { Runners }
 import ./beast { Beast }
 import ./landmarks { Landmarks }
 
+// The picture's width over its height. style.css has this number too, to work out how much of a
+// phone's screen the stage covers, so change both together.
+const aspect_ratio = 2.2
+
 // The view only draws back for a large animal, so that most changes of build show at one scale.
 fn view_height(extent: Extent) -> F64 { max(240.0, max(extent.top * 1.17, extent.width() * 0.5)) }
 
@@ -51,7 +55,7 @@ pub view Stage(runners: Runners, facing: Facing, on.step) {
   live lineup = Lineup(runners)
   live extent = @lineup.extent
   live height = view_height(@extent)
-  live width = @height * 2.2
+  live width = @height * aspect_ratio
   live left = @extent.middle() - @width / 2.0
 
   <div class="stage">
